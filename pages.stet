@@ -1,0 +1,86 @@
+// A list that's kept in flat pages, so that growing never copies more than one page, and shrinking
+// gives memory back a page at a time.
+
+const page_bits = 10
+pub const page_size = 1 << page_bits
+
+// The first page starts at this size and doubles, so that a short list stays small.
+const least_capacity = 4
+
+// The items fill the pages in order, with no gaps. `capacity` is how many they have room for.
+pub type Pages<T: Owned> {
+  pages: List<List<T>>,
+  most_pages: Size = 0,  // The longest that `pages` has been since it last gave its memory back.
+  pub readonly size: Size,
+  pub readonly capacity: Size,
+} where size <= capacity
+
+pub fn Pages.new() -> Pages<T> { Pages { pages: [], size: 0, capacity: 0 } }
+
+pub fn Pages.page_count(self) -> Size { @pages.size }
+
+pub fn Pages.at(self, index: Size) -> edit T { @pages[index >> page_bits][index & (page_size - 1)] }
+
+pub inline fn Pages.push(edit self, take item: T) {
+  // Room that's free is used before more is requested.
+  claim @size == old @size + 1
+  claim if old @size < old @capacity { @capacity == old @capacity }
+  claim @capacity <= old @capacity + page_size
+
+  if @size == @capacity { @request_room() }
+  @pages[@size >> page_bits].push(item)
+  @size += 1
+}
+
+// Removes the last item.
+pub inline fn Pages.pop(edit self) -> T {
+  require @size > 0
+  claim @size == old @size - 1 and @capacity <= old @capacity
+
+  @size -= 1
+  item = @pages[@size >> page_bits].pop() else panic("the items fill the pages in order")
+  if @has_too_much_room() { @release_room() }
+  item
+}
+
+// Removes an item, and moves the last one into its place.
+pub inline fn Pages.swap_remove(edit self, index: Size) -> T {
+  require index < @size
+
+  last = @pop()
+  if index == @size { last } else { replace(edit @at(index), last) }
+}
+
+fn Pages.request_room(edit self) {
+  more = @capacity.clamp(least_capacity, page_size)
+  if @capacity == 0 or @capacity >= page_size { @pages.push([]) }
+  @pages[@pages.size - 1].reserve_exact(more)
+  @most_pages = max(@most_pages, @pages.size)
+  @capacity += more
+}
+
+// Some room is kept spare, so that pushing and popping at a page's edge doesn't keep allocating.
+fn Pages.has_too_much_room(self) -> Bool {
+  if @capacity > page_size {
+    @capacity - @size >= page_size + page_size / 2
+  } else {
+    @capacity > least_capacity and @size <= @capacity / 4
+  }
+}
+
+fn Pages.release_room(edit self) {
+  if @capacity > page_size {
+    _ = @pages.pop()
+    @capacity -= page_size
+    if @pages.size <= @most_pages / 4 {
+      @pages.shrink_to_fit()
+      @most_pages = @pages.size
+    }
+  } else {
+    @capacity /= 2
+    var smaller = List<T>()
+    smaller.reserve_exact(@capacity)
+    smaller.append(@pages[0].take())
+    @pages[0] = smaller
+  }
+}
