@@ -1,0 +1,154 @@
+// Hashes keys. Numbers, text, lists and optionals work as they are, and so do tuples, variants and
+// `data` records that are made of those.
+//
+// Careful: the hash is quick and not cryptographic. If an attacker chooses the keys, give the key's
+// type a line of its own that calls std's siphash.
+
+pub module
+
+import splitmix
+import type_parts { Array, Slice }
+
+pub trait Hash reads {
+  // Mixes this value into `state`. Equal values must give the same result, and the result's high
+  // bits, which choose the bucket, should depend on all of the value.
+  hash(self, state: u64) -> u64 uses nothing
+}
+
+inline fn mix_word(word: u64, state: u64) -> u64 {
+  splitmix.mix((state +% splitmix.increment) ^ word)
+}
+
+// Multiplies two words, and folds the product's halves together.
+inline fn fold(a: u64, b: u64) -> u64 { (a *% b) ^ a.mul_high(b) }
+
+// Takes 16 bytes with each multiplication. The last read may overlap the one before it.
+fn mix_bytes(bytes: [u8], state: u64) -> u64 {
+  size = bytes.size
+  secret = state ^ 0x243f_6a88_85a3_08d3
+  var mixed = state.rotate_left(32) ^ 0x9319_8a2e_8370_f344
+  if size >= 8 {
+    var at = 0
+    while at + 16 < size {
+      mixed = fold(bytes.load_le64(at) ^ secret, bytes.load_le64(at + 8) ^ mixed)
+      at += 16
+    }
+
+    mixed = fold(bytes.load_le64(max(size - 16, 0)) ^ secret, bytes.load_le64(size - 8) ^ mixed)
+  } else if size >= 4 {
+    mixed = fold(u64(bytes.load_le32(0)) ^ secret, u64(bytes.load_le32(size - 4)) ^ mixed)
+  } else if size > 0 {
+    word = (u64(bytes[0]) << 16) | (u64(bytes[size / 2]) << 8) | u64(bytes[size - 1])
+    mixed = fold(word ^ secret, mixed)
+  }
+
+  mix_word(u64(size), mixed)
+}
+
+fn mix_items<T: Hash>(items: [T], state: u64) -> u64 {
+  var mixed = mix_word(u64(items.size), state)
+  for item in items { mixed = item.hash(mixed) }
+  mixed
+}
+
+Int is Hash {
+  fn hash(self, state: u64) -> u64 { mix_word(u64.wrap(self), state) }
+}
+
+i8 is Hash {
+  fn hash(self, state: u64) -> u64 { mix_word(u64.wrap(self), state) }
+}
+
+i16 is Hash {
+  fn hash(self, state: u64) -> u64 { mix_word(u64.wrap(self), state) }
+}
+
+i32 is Hash {
+  fn hash(self, state: u64) -> u64 { mix_word(u64.wrap(self), state) }
+}
+
+u8 is Hash {
+  fn hash(self, state: u64) -> u64 { mix_word(self, state) }
+}
+
+u16 is Hash {
+  fn hash(self, state: u64) -> u64 { mix_word(self, state) }
+}
+
+u32 is Hash {
+  fn hash(self, state: u64) -> u64 { mix_word(self, state) }
+}
+
+u64 is Hash {
+  fn hash(self, state: u64) -> u64 { mix_word(self, state) }
+}
+
+Bool is Hash {
+  fn hash(self, state: u64) -> u64 { mix_word(u64(Int(self)), state) }
+}
+
+Char is Hash {
+  fn hash(self, state: u64) -> u64 { mix_word(u64(Int(self)), state) }
+}
+
+Text is Hash {
+  fn hash(self, state: u64) -> u64 { mix_bytes(@bytes, state) }
+}
+
+Str is Hash {
+  fn hash(self, state: u64) -> u64 { mix_bytes(@bytes, state) }
+}
+
+Slice<T: Hash> is Hash {
+  fn hash(self, state: u64) -> u64 { mix_items(self, state) }
+}
+
+List<T: Hash> is Hash {
+  fn hash(self, state: u64) -> u64 { mix_items(self, state) }
+}
+
+Array<T: Hash, n> is Hash {
+  fn hash(self, state: u64) -> u64 { mix_items(self, state) }
+}
+
+i128 is Hash {
+  fn hash(self, state: u64) -> u64 {
+    mix_word(u64.wrap(self >> 64), mix_word(u64.wrap(self), state))
+  }
+}
+
+every Index is Hash {
+  fn hash(self, state: u64) -> u64 { Int(self).hash(state) }
+}
+
+every Decimal is Hash {
+  fn hash(self, state: u64) -> u64 { @units.hash(state) }
+}
+
+every record of Hash is Hash {
+  fn hash(self, state: u64) -> u64 {
+    var mixed = state
+    for part in Self { mixed = self[part].hash(mixed) }
+    mixed
+  }
+}
+
+every wrapper of Hash is Hash {
+  fn hash(self, state: u64) -> u64 {
+    var mixed = state
+    for part in Self { mixed = self[part].hash(mixed) }
+    mixed
+  }
+}
+
+every variant of Hash is Hash {
+  fn hash(self, state: u64) -> u64 {
+    match self {
+      for case(values) => {
+        var mixed = mix_word(u64(case.index), state)
+        for part in case { mixed = values[part].hash(mixed) }
+        mixed
+      }
+    }
+  }
+}

@@ -1,0 +1,64 @@
+type Shape = dot | circle(u8) | square(u8)
+data Label { name: Text, shape: Shape, weight: Int? }
+type Shelf { labels: List<Label> }
+type LabelId = index of Shelf.labels
+type Usd = Decimal(2)
+type Percent = Int where 0 <= it <= 100
+
+fn are_distinct<K: Hash>(keys: [K]) -> Bool {
+  Set.of(keys.map(key => key.hash(0))).size == keys.size
+}
+
+// Counts 16,384 keys into 256 bins by their hashes' top bits, and makes a chi-squared test. Random
+// hashes score 255, give or take 23.
+fn is_spread_evenly<K: Hash>(seed: u64, key_for: fn(Int) -> K) -> Bool {
+  var bins = [0; 256]
+  for n in 0..256 * 64 { bins[Int(key_for(n).hash(seed) >> 56)] += 1 }
+  bins.sum(count => (count - 64) * (count - 64)) / 64 < 255 + 4 * 23
+}
+
+test "keys that follow a pattern are spread evenly" {
+  seed = each(u64(0), 1)
+  expect is_spread_evenly(seed, n => n)
+  expect is_spread_evenly(seed, n => n << 48)
+  expect is_spread_evenly(seed, n => (n / 128, n % 128))
+  expect is_spread_evenly(seed, n => "{n}")
+  expect is_spread_evenly(seed, n => "/users/{n}/pictures/the-largest-size.png")
+}
+
+test "every byte of a text counts, and so does its size" {
+  var texts = List<Text>()
+  for size in 0..70 {
+    texts.push("a".repeat(size))
+    for at in 0..size { texts.push("a".repeat(at) + "b" + "a".repeat(size - at - 1)) }
+  }
+
+  expect are_distinct(texts)
+}
+
+test "every part of a key counts, and so does their order" {
+  expect are_distinct<Shape>([:dot, :circle(0), :circle(1), :square(0)])
+  expect are_distinct<(Text, Text)>([("ab", ""), ("a", "b"), ("b", "a"), ("", "ab")])
+  expect are_distinct<List<Int>>([[], [0], [0, 0], [0, 1], [1, 0]])
+  expect are_distinct<[u8; 2]>([[0, 1], [1, 0]])
+  expect are_distinct<i128>([0, 1, 1 << 64, -1])
+  expect are_distinct<(Bool, Char, Percent)>([
+    (true, 'a', 1),
+    (false, 'a', 1),
+    (true, 'b', 1),
+    (true, 'a', 2),
+  ])
+  expect are_distinct<(i8, i16, i32)>([(-1, 0, 0), (0, -1, 0), (0, 0, -1)])
+  expect are_distinct<(u16, u32, u64)>([(1, 0, 0), (0, 1, 0), (0, 0, 1)])
+  expect are_distinct<Str>(["a", "b"]) and are_distinct<[u8]>(["a".bytes, "b".bytes])
+  expect are_distinct([LabelId(0), LabelId(1)]) and are_distinct<Usd>([1.25, 1.26])
+  expect are_distinct([
+    Label { name: "a", shape: :dot, weight: none },
+    Label { name: "a", shape: :dot, weight: 0 },
+    Label { name: "b", shape: :dot, weight: 0 },
+  ])
+}
+
+test "the seed changes the hash" (label: Label) {
+  expect Hash.hash(label, 1) != Hash.hash(label, 2)
+}
