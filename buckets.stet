@@ -1,0 +1,156 @@
+// The table itself, which finds an entry's number from its key's position. It never sees a key.
+//
+// A bucket is a block of 64 bytes in its slot, and a chain of overflow blocks if it needs them. No
+// overflow block is empty, and the newest comes first in its chain. All of a chain's other blocks
+// are full, including the one in the slot.
+
+import ./address { Position, bucket_of, slot_at, slot_of }
+import ./pages { Pages }
+
+pub const block_cells = 7
+
+// Keeping the whole position lets a step move a key without reading or hashing it, and lets a
+// lookup pass over nearly every other key.
+pub data Cell { position: Position, entry: u32 }
+
+// Names an overflow block by its index plus one, so that 0 can end a chain.
+type Link = u32
+
+const no_link: Link = 0
+
+// The positions are side by side so that one vector instruction compares them all.
+type Block {
+  positions: [Position; block_cells] = [0; block_cells],
+  size: u32 = 0,
+  entries: [u32; block_cells] = [0; block_cells],
+  next: Link = no_link,
+}
+
+fn Block.cell(self, lane: Int) -> Cell {
+  Cell { position: @positions[lane], entry: @entries[lane] }
+}
+
+fn Block.set(edit self, lane: Int, cell: Cell) {
+  @positions[lane] = cell.position
+  @entries[lane] = cell.entry
+}
+
+fn Block.push(edit self, cell: Cell) {
+  @set(@size, cell)
+  @size += 1
+}
+
+// Returns the lane of the cell that has this position, and an entry that `is_wanted` accepts.
+inline fn Block.find(self, position: Position, is_wanted: fn(u32) -> Bool) -> Int? {
+  var lanes: u32 = 0
+  for lane in 0..block_cells {
+    lanes |= if @positions[lane] == position { u32(1) << lane } else { 0 }
+  }
+
+  lanes &= (u32(1) << @size) - 1
+  while lanes != 0 {
+    lane = lanes.trailing_zeros()
+    if is_wanted(@entries[lane]) { return lane }
+    lanes &= lanes - 1
+  }
+
+  none
+}
+
+// Where a cell was found. Any change to the table makes it stale. `link` is no_link if the cell is
+// in the slot's own block.
+pub type Found { slot: Size, link: Link, lane: Int, pub readonly entry: u32 }
+
+pub type Buckets { slots: Pages<Block>, overflow: Pages<Block> }
+
+pub fn Buckets.new() -> Buckets {
+  var slots = Pages<Block>.new()
+  slots.push(Block {})
+  Buckets { slots, overflow: Pages.new() }
+}
+
+pub fn Buckets.count(self) -> Size { @slots.size }
+
+fn Buckets.linked(self, link: Link) -> edit Block { @overflow.at(link - 1) }
+
+fn Buckets.block(self, slot: Size, link: Link) -> edit Block {
+  if link == no_link { @slots.at(slot) } else { @linked(link) }
+}
+
+// Finds the cell that has this position, and an entry that `is_wanted` accepts.
+pub inline fn Buckets.find(self, position: Position, is_wanted: fn(u32) -> Bool) -> Found? {
+  slot = slot_at(position, @count())
+  var link = no_link
+  loop {
+    block = @block(slot, link)
+    if block.find(position, is_wanted) is some(lane) {
+      return Found { slot, link, lane, entry: block.entries[lane] }
+    }
+
+    link = block.next
+    if link == no_link { return none }
+  }
+}
+
+pub inline fn Buckets.add(edit self, cell: Cell) {
+  slot = slot_at(cell.position, @count())
+  edit block = @slots.at(slot)
+  if block.size < block_cells { block.push(cell) } else { @add_to_overflow(slot, cell) }
+}
+
+fn Buckets.add_to_overflow(edit self, slot: Size, cell: Cell) {
+  next = @slots.at(slot).next
+  if next == no_link or @linked(next).size == block_cells {
+    @overflow.push(Block { next })
+    @slots.at(slot).next = Link(@overflow.size)
+  }
+
+  @linked(@slots.at(slot).next).push(cell)
+}
+
+// Retires the most crowded bucket into two new ones, and returns how many cells it held.
+pub fn Buckets.grow(edit self) -> Size {
+  retired = @count()
+  slot = slot_of(retired)
+  overflow = @take_overflow(slot)
+  block = @slots.at(slot)
+  var halves = [Block {}; 2]
+  for lane in 0..block.size {
+    cell = block.cell(lane)
+    halves[bucket_of(cell.position, retired + 1) & 1].push(cell)
+  }
+
+  @slots.at(slot) = halves[0]
+  @slots.push(halves[1])
+  for each in overflow { @add_cells(each) }
+  block.size + overflow.sum(each => Int(each.size))
+}
+
+fn Buckets.add_cells(edit self, block: Block) {
+  for lane in 0..block.size { @add(block.cell(lane)) }
+}
+
+// Takes a bucket's overflow blocks out of the table. Call it before changing the number of buckets,
+// since release_overflow finds other chains by their positions.
+fn Buckets.take_overflow(edit self, slot: Size) -> List<Block> {
+  var blocks = List<Block>()
+  while @slots.at(slot).next != no_link { blocks.push(@release_overflow(slot)) }
+  blocks
+}
+
+// Takes out a bucket's first overflow block. The last one in the pages moves into the gap, so there
+// are never any holes, and whole pages can be given back.
+fn Buckets.release_overflow(edit self, slot: Size) -> Block {
+  gap = @slots.at(slot).next
+  last = Link(@overflow.size)
+  released = @overflow.swap_remove(gap - 1)
+  @slots.at(slot).next = released.next
+  if gap != last {
+    owner = slot_at(@linked(gap).positions[0], @count())
+    var before = no_link
+    while @block(owner, before).next != last { before = @block(owner, before).next }
+    @block(owner, before).next = gap
+  }
+
+  released
+}
