@@ -40,6 +40,11 @@ fn Block.push(edit self, cell: Cell) {
   @size += 1
 }
 
+fn Block.pop(edit self) -> Cell {
+  @size -= 1
+  @cell(@size)
+}
+
 // Returns the lane of the cell that has this position, and an entry that `is_wanted` accepts.
 inline fn Block.find(self, position: Position, is_wanted: fn(u32) -> Bool) -> Int? {
   var lanes: u32 = 0
@@ -108,6 +113,19 @@ fn Buckets.add_to_overflow(edit self, slot: Size, cell: Cell) {
   @linked(@slots.at(slot).next).push(cell)
 }
 
+// Makes a cell refer to another entry.
+pub fn Buckets.renumber(edit self, found: Found, entry: u32) {
+  @block(found.slot, found.link).entries[found.lane] = entry
+}
+
+// Removes a cell, and fills its lane from the one block of its chain that needn't be full.
+pub fn Buckets.remove(edit self, found: Found) {
+  newest = @slots.at(found.slot).next
+  filler = @block(found.slot, newest).pop()
+  @block(found.slot, found.link).set(found.lane, filler)
+  if newest != no_link and @linked(newest).size == 0 { _ = @release_overflow(found.slot) }
+}
+
 // Retires the most crowded bucket into two new ones, and returns how many cells it held.
 pub fn Buckets.grow(edit self) -> Size {
   retired = @count()
@@ -122,6 +140,18 @@ pub fn Buckets.grow(edit self) -> Size {
 
   @slots.at(slot) = halves[0]
   @slots.push(halves[1])
+  for each in overflow { @add_cells(each) }
+  block.size + overflow.sum(each => Int(each.size))
+}
+
+// Undoes the last growth step, and returns how many cells it moved. The even one of the two newest
+// buckets is already in the slot where they merge, so only the odd one's cells move.
+pub fn Buckets.shrink(edit self) -> Size {
+  require @count() > 1
+
+  overflow = @take_overflow(@count() - 1)
+  block = @slots.pop()
+  @add_cells(block)
   for each in overflow { @add_cells(each) }
   block.size + overflow.sum(each => Int(each.size))
 }

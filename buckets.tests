@@ -38,7 +38,15 @@ fn expect_holds_just(buckets: Buckets, cells: [Cell]) {
 
 // A burst adds cells that either share one position or are scattered, so that chains get long.
 type Burst = Int where 0 <= it <= 24
-type Step = add_same(u8, Burst) | add_scattered(Burst) | grow
+
+type Step =
+  | add_same(u8, Burst)
+  | add_scattered(Burst)
+  | remove(u8, Burst)
+  | renumber(u8)
+  | grow
+  | shrink
+
 type Steps = List<Step> where it.size <= 40
 
 test "every cell stays findable after each step" (steps: Steps) {
@@ -55,7 +63,19 @@ test "every cell stays findable after each step" (steps: Steps) {
         buckets.add(cells[cells.size - 1])
         entry += 1
       }
+      :remove(pick, count) => for _ in 0..min(count, cells.size) {
+        cell = cells.remove(Int(pick) % cells.size)
+        buckets.remove(try find_cell(buckets, cell))
+        expect find_cell(buckets, cell) is none
+      }
+      :renumber(pick) => if not cells.is_empty() {
+        edit cell = cells[Int(pick) % cells.size]
+        buckets.renumber(try find_cell(buckets, cell), entry)
+        cell.entry = entry
+        entry += 1
+      }
       :grow => _ = buckets.grow()
+      :shrink => if buckets.count() > 1 { _ = buckets.shrink() }
     }
 
     expect_holds_just(buckets, cells)
@@ -83,6 +103,20 @@ test "a growth step moves cells from one slot to one new slot, and leaves the re
     for slot in 0..count {
       if slot != retired { expect after[slot] == before[slot] }
     }
+  }
+}
+
+test "a shrinking step undoes a growth step" {
+  var buckets = scattered(500), history = List<List<List<u32>>>()
+  for _ in 1..150 {
+    history.push(checked_contents(buckets))
+    _ = buckets.grow()
+  }
+
+  for before in reverse history {
+    newest = checked_contents(buckets)[before.size]
+    expect buckets.shrink() == newest.size
+    expect checked_contents(buckets) == before
   }
 }
 
