@@ -15,6 +15,33 @@ pub trait Hash reads {
   hash(self, state: u64) -> u64 uses nothing
 }
 
+// A type that a SpiralMap can have as its key, which is any that has a Hash and owns its contents.
+// It's looked up by its View, so that a Str can find a Text and a slice can find a List without
+// being copied. Any other type is its own View.
+pub trait MapKey: Hash + Key + Copy + Owned {
+  type View: Hash
+  matches(self, view: Self.View) -> Bool uses nothing
+  from_view(view: Self.View) -> Self uses nothing
+}
+
+Text is MapKey {
+  View = Str
+  fn matches(self, view: Str) -> Bool { self == view }
+  fn from_view(view: Str) -> Text { view }
+}
+
+List<T: Hash + Key + Copy + Owned> is MapKey {
+  View = [T]
+  fn matches(self, view: [T]) -> Bool { self == view }
+  fn from_view(view: [T]) -> List<T> { view }
+}
+
+every other Hash is MapKey {
+  View = Self
+  fn matches(self, view: Self) -> Bool { self == view }
+  fn from_view(view: Self) -> Self { view }
+}
+
 inline fn mix_word(word: u64, state: u64) -> u64 {
   splitmix.mix((state +% splitmix.increment) ^ word)
 }

@@ -9,7 +9,7 @@ pub module
 
 import ./address { Position, position_of }
 import ./buckets { Buckets, Cell, Found }
-import ./hashing { Hash }
+import ./hashing { Hash, MapKey }
 import ./loads
 import ./pages { Pages }
 
@@ -22,7 +22,7 @@ type Entry<K, V> { key: K, value: V }
 
 // The entries are in the order that they were added, except that a removal moves the last one into
 // the gap. A step changes only the buckets, so it never moves or hashes a key.
-pub type SpiralMap<K: Key + Hash + Owned, V: Owned> {
+pub type SpiralMap<K: MapKey, V: Owned> {
   entries: Pages<Entry<K, V>>,
   buckets: Buckets,
   loads: Loads,
@@ -39,10 +39,10 @@ pub fn SpiralMap.is_empty(self) -> Bool { @size == 0 }
 
 pub fn SpiralMap.bucket_count(self) -> Size { @buckets.count() }
 
-pub fn SpiralMap.has(self, key: read K) -> Bool { @find(key, @position(key)) is not none }
+pub fn SpiralMap.has(self, key: K.View) -> Bool { @find(key, @position(key)) is not none }
 
 // Returns the value itself and not a copy, so "if edit map.get(key) is some(value)" can change it.
-pub fn SpiralMap.get(self, key: read K) -> edit V? {
+pub fn SpiralMap.get(self, key: K.View) -> edit V? {
   found = try @find(key, @position(key))
   @entries.at(found.entry).value
 }
@@ -50,7 +50,7 @@ pub fn SpiralMap.get(self, key: read K) -> edit V? {
 // Stores a value, and returns the one that it replaced.
 pub fn SpiralMap.put(edit self, take key: K, take value: V) -> ignorable V? {
   position = @position(key)
-  if @find(key, position) is some(found) {
+  if @find_key(key, position) is some(found) {
     return replace(edit @entries.at(found.entry).value, value)
   }
 
@@ -58,15 +58,83 @@ pub fn SpiralMap.put(edit self, take key: K, take value: V) -> ignorable V? {
   none
 }
 
+// Returns the key's value, which is first set to `value` if the key is new. So
+// "map.get_or_insert(word, 0) += 1" counts a word.
+pub fn SpiralMap.get_or_insert(edit self, key: K.View, take value: V) -> edit V {
+  position = @position(key)
+  index = @find(key, position)?.entry else @add(position, Entry { key: K.from_view(key), value })
+  @entries.at(index).value
+}
+
+// Like get_or_insert, but only makes the value if it's needed. If that fails, nothing changes.
+pub fn SpiralMap.get_or_insert_by<K, V, E>(
+  edit self,
+  key: K.View,
+  make: fn() -> V fails E,
+) -> edit V fails E {
+  position = @position(key)
+  index =
+    @find(key, position)?.entry else @add(position, Entry { key: K.from_view(key), value: make() })
+  @entries.at(index).value
+}
+
 // Removes a key, and returns its value. The last entry takes its place in the order.
-pub fn SpiralMap.remove(edit self, key: read K) -> ignorable V? {
+pub fn SpiralMap.remove(edit self, key: K.View) -> ignorable V? {
   found = try @find(key, @position(key))
   @remove_found(found)
 }
 
-inline fn SpiralMap.position(self, key: read K) -> Position { position_of(K.hash(key, @seed)) }
+// Calls `keep` once for each entry, and removes those for which it returns false. It may edit the
+// values. Like `remove`, this changes the order.
+pub fn SpiralMap.retain<K, V, E>(edit self, keep: fn(K, edit V) -> Bool fails E) fails E {
+  // Going backward, the entry that fills a gap is one that has already been kept.
+  for index in reverse 0..@size {
+    edit entry = @entries.at(index)
+    if not keep(entry.key, edit entry.value) { _ = @remove_found(@find_entry(index)) }
+  }
+}
 
-inline fn SpiralMap.find(self, key: read K, position: Position) -> Found? {
+// Removes every key, and gives back all the memory that a new map wouldn't have.
+pub fn SpiralMap.clear(edit self) { self = SpiralMap.new(@loads, @seed) }
+
+// Goes through the entries without copying them, as in "for (key, value) in map.iter()".
+pub fn SpiralMap.iter(self) -> Iter<K, V> { Iter { entries: @entries, index: 0 } }
+
+pub fn SpiralMap.keys(self) -> List<K> { List.filled_by(@size, index => @entries.at(index).key) }
+
+pub fn SpiralMap.values<K, V: Copy>(self) -> List<V> {
+  List.filled_by(@size, index => @entries.at(index).value)
+}
+
+pub type Iter<K: Owned, V: Owned> { entries: read Pages<Entry<K, V>>, index: Size }
+
+pub Iter<K, V> is Iterator {
+  fn next(edit self) -> (read K, read V)? {
+    if @index == @entries.size { return none }
+    entry: read Entry<K, V> = @entries.at(@index)
+    @index += 1
+    (entry.key, entry.value)
+  }
+}
+
+// Two maps are equal if they have the same entries, whatever their order, loads or seeds.
+SpiralMap<K, V: Equal> is Equal {
+  fn equals(self, other: Self) -> Bool {
+    @size == other.size and @iter().all(((key, value)) => other.has_entry(key, value))
+  }
+}
+
+fn SpiralMap.has_entry<K, V: Equal>(self, key: K, value: V) -> Bool {
+  @find_key(key, @position(key)) is some(found) and @entries.at(found.entry).value == value
+}
+
+inline fn SpiralMap.position(self, key: any Hash) -> Position { position_of(key.hash(@seed)) }
+
+inline fn SpiralMap.find(self, key: K.View, position: Position) -> Found? {
+  @buckets.find(position, entry => @entries.at(entry).key.matches(key))
+}
+
+inline fn SpiralMap.find_key(self, key: K, position: Position) -> Found? {
   @buckets.find(position, entry => @entries.at(entry).key == key)
 }
 

@@ -17,7 +17,7 @@ Clashing is Hash {
 
 // A run covers neighboring keys, so that a short list of steps makes a table grow and shrink.
 type Run = Int where 1 <= it <= 64
-type Step = put(u8, Run) | remove(u8, Run)
+type Step = put(u8, Run) | remove(u8, Run) | increment(u8, Run) | keep_multiples(Run) | clear
 type Steps = List<Step> where it.size <= 24
 
 fn keys_from(first: u8, count: Int, group_size: Int) -> List<Clashing> {
@@ -41,9 +41,28 @@ fn expect_same_as_map(steps: [Step], loads: Loads, seed: u64, group_size: Int) {
       :remove(first, count) => for key in keys_from(first, count, group_size) {
         expect map.remove(key) == model.swap_remove(key)
       }
+      :increment(first, count) => for key in keys_from(first, count, group_size) {
+        map.get_or_insert(key, 7) += 1
+        model.get_or_insert(key, 7) += 1
+      }
+      :keep_multiples(factor) => {
+        map.retain((key, edit value) => {
+          value += 1
+          key.id % factor == 0
+        })
+
+        for key in model.keys().reversed() {
+          if key.id % factor == 0 { model[key] += 1 } else { model.swap_remove(key) }
+        }
+      }
+      :clear => {
+        map.clear()
+        model.clear()
+      }
     }
 
     expect map.size == model.size
+    expect map.keys() == model.keys() and map.values() == model.values()
     for key in keys_from(0, 256, group_size) { expect map.get(key) == model.get(key) }
   }
 }
@@ -86,4 +105,64 @@ test "going back and forth by one key never undoes a step" {
   }
 
   expect map.bucket_count() == 1
+}
+
+test "a loop visits the entries in order, with the last in place of one that was removed" {
+  var lists = SpiralMap<Text, List<Int>>.new(), seen = ""
+  for n, word in ["a", "b", "c", "b", "d"] { lists.get_or_insert(word, []).push(n) }
+  lists.remove("a")
+  for (word, places) in lists.iter() { seen.add("{word}{places} ") }
+  expect seen == "d[4] b[1, 3] c[2] "
+}
+
+data Refused {}
+
+fn refuse() -> Int { fail Refused {} }
+
+test "a value is only made for a new key, and a failure to make it changes nothing" {
+  var map = SpiralMap<Int, Int>.new()
+  expect map.get_or_insert_by(1, () => 10) == 10
+  expect map.get_or_insert_by(1, refuse) == 10
+  expect map.get_or_insert_by(2, refuse) fails Refused {}
+  expect map.keys() == [1]
+}
+
+test "a retain that fails partway leaves a map that works" {
+  var map = SpiralMap<Int, Int>.new()
+  for n in 0..100 { map.put(n, n) }
+  expect map.retain((key, edit _) => key < 10 and refuse() > 0) fails Refused {}
+  expect map.size == 10 and List.filled_by(10, n => n).all(n => map.get(n) == n)
+}
+
+test "maps are equal when their entries are, and a copy is independent" {
+  var a = SpiralMap<Int, Text>.new(), b = SpiralMap<Int, Text>.new(seed: 9)
+  for n in 0..50 {
+    a.put(n, "{n}")
+    b.put(49 - n, "{49 - n}")
+  }
+
+  expect a == b
+  var changed = copy a
+  changed.put(3, "three")
+  expect changed != a and a == b
+  changed.remove(3)
+  expect changed != a and a != changed
+}
+
+unique type Ticket { number: Int }
+
+test "a value needn't be one that can be copied" {
+  var tickets = SpiralMap<Int, Ticket>.new()
+  for number in 0..20 { _ = tickets.put(number, Ticket { number }) }
+  expect tickets.get(7)?.number == 7
+  expect tickets.remove(7) is some(ticket) and ticket.number == 7
+}
+
+test "a slice finds a List, and a tuple is a key too" {
+  var lists = SpiralMap<List<u8>, Int>.new(), pairs = SpiralMap<(Text, u8), Int>.new()
+  lists.put([2, 3], 1)
+  pairs.put(("a", 2), 1)
+  bytes: [u8] = [1, 2, 3]
+  expect lists.get(bytes[1..]) == 1 and lists.get(bytes) is none
+  expect pairs.get(("a", 2)) == 1 and pairs.get(("a", 3)) is none
 }
