@@ -7,7 +7,8 @@
 import ./address { Position, bucket_of, slot_at, slot_of }
 import ./pages { Pages }
 
-pub const block_cells = 7
+const block_cells = 7
+const block_bytes = 64
 
 // Keeping the whole position lets a step move a key without reading or hashing it, and lets a
 // lookup pass over nearly every other key.
@@ -184,3 +185,40 @@ fn Buckets.release_overflow(edit self, slot: Size) -> Block {
 
   released
 }
+
+// A probe is the reading of one block.
+pub data Probes {
+  // The mean for a key that's in the map, or 0 if it's empty.
+  hit: F64,
+  // The mean for a key that isn't, which is likelier to fall in a crowded bucket.
+  miss: F64,
+  // The most that any lookup takes.
+  worst: Size,
+}
+
+pub fn Buckets.probes(self) -> Probes {
+  var cells = 0, hit_total = 0, miss = 0.0, worst = 0
+  for bucket in @count()..2 * @count() {
+    var link = no_link, depth = 0
+    loop {
+      block = @block(slot_of(bucket), link)
+      depth += 1
+      cells += block.size
+      hit_total += depth * block.size
+      link = block.next
+      if link == no_link { break }
+    }
+
+    share = (1.0 + 1.0 / F64(bucket)).log2()
+    miss += share * F64(depth)
+    worst = max(worst, depth)
+  }
+
+  Probes { hit: if cells == 0 { 0.0 } else { F64(hit_total) / F64(cells) }, miss, worst }
+}
+
+pub fn Buckets.overflow_blocks(self) -> Size { @overflow.size }
+
+pub fn Buckets.page_count(self) -> Size { @slots.page_count() + @overflow.page_count() }
+
+pub fn Buckets.bytes(self) -> Size { (@slots.capacity + @overflow.capacity) * block_bytes }

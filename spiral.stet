@@ -14,9 +14,35 @@ import ./loads
 import ./pages { Pages }
 
 pub type Loads = loads.Loads
+pub type Probes = buckets.Probes
 
 // A bucket names an entry with 32 bits. Adding a key to a map of this size panics.
 pub const max_size = 1 << 32
+
+// The steps that a map has taken since it was made or cleared.
+pub data Steps {
+  grown: Size = 0,
+  shrunk: Size = 0,
+  // All of a retired bucket's keys count, and those of the newer bucket when two merge.
+  keys_moved: Size = 0,
+}
+
+pub data Memory {
+  // The pages that hold buckets, overflow blocks and entries.
+  pages: Size,
+  // How many overflow blocks are in use.
+  overflow_blocks: Size,
+  // The bytes in the pages of buckets and overflow blocks, including their free room.
+  bucket_bytes: Size,
+  // How many entries their pages have room for.
+  entry_capacity: Size,
+}
+
+// The bytes in all the pages, given those of one key and one value, such as 16 for two Ints. This
+// leaves out what they own elsewhere, such as a Text's characters, and the lists of the pages.
+pub fn Memory.bytes(self, entry_bytes: Size) -> Size {
+  @bucket_bytes + @entry_capacity * entry_bytes
+}
 
 type Entry<K, V> { key: K, value: V }
 
@@ -28,6 +54,7 @@ pub type SpiralMap<K: MapKey, V: Owned> {
   loads: Loads,
   seed: u64,
   pub readonly size: Size = 0,
+  pub readonly steps: Steps = Steps {},
 }
 
 // Maps with different seeds put the same keys in different buckets.
@@ -106,6 +133,18 @@ pub fn SpiralMap.values<K, V: Copy>(self) -> List<V> {
   List.filled_by(@size, index => @entries.at(index).value)
 }
 
+// Measures how many probes a lookup takes. This reads every bucket.
+pub fn SpiralMap.probes(self) -> Probes { @buckets.probes() }
+
+pub fn SpiralMap.memory(self) -> Memory {
+  Memory {
+    pages: @buckets.page_count() + @entries.page_count(),
+    overflow_blocks: @buckets.overflow_blocks(),
+    bucket_bytes: @buckets.bytes(),
+    entry_capacity: @entries.capacity,
+  }
+}
+
 pub type Iter<K: Owned, V: Owned> { entries: read Pages<Entry<K, V>>, index: Size }
 
 pub Iter<K, V> is Iterator {
@@ -150,7 +189,11 @@ inline fn SpiralMap.add(edit self, position: Position, take entry: Entry<K, V>) 
   @entries.push(entry)
   @buckets.add(Cell { position, entry: index })
   @size += 1
-  if @loads.should_grow(@size, @bucket_count()) { _ = @buckets.grow() }
+  if @loads.should_grow(@size, @bucket_count()) {
+    @steps.keys_moved += @buckets.grow()
+    @steps.grown += 1
+  }
+
   index
 }
 
@@ -159,6 +202,10 @@ fn SpiralMap.remove_found(edit self, found: Found) -> V {
   @size -= 1
   if found.entry != @size { @buckets.renumber(@find_entry(@size), found.entry) }
   removed = @entries.swap_remove(found.entry)
-  if @loads.should_shrink(@size, @bucket_count()) { _ = @buckets.shrink() }
+  if @loads.should_shrink(@size, @bucket_count()) {
+    @steps.keys_moved += @buckets.shrink()
+    @steps.shrunk += 1
+  }
+
   take removed.value
 }

@@ -18,7 +18,7 @@ Clashing is Hash {
 // A run covers neighboring keys, so that a short list of steps makes a table grow and shrink.
 type Run = Int where 1 <= it <= 64
 type Step = put(u8, Run) | remove(u8, Run) | increment(u8, Run) | keep_multiples(Run) | clear
-type Steps = List<Step> where it.size <= 24
+type Script = List<Step> where it.size <= 24
 
 fn keys_from(first: u8, count: Int, group_size: Int) -> List<Clashing> {
   List
@@ -26,7 +26,7 @@ fn keys_from(first: u8, count: Int, group_size: Int) -> List<Clashing> {
     .map(id => Clashing { id, group: id / group_size })
 }
 
-test "it behaves like std's Map" (steps: Steps, loads: Loads, seed: u64, is_clashing: Bool) {
+test "it behaves like std's Map" (steps: Script, loads: Loads, seed: u64, is_clashing: Bool) {
   expect_same_as_map(steps, loads, seed, if is_clashing { 20 } else { 1 })
   expect_same_as_map(steps, Loads {}, seed, if is_clashing { 20 } else { 1 })
 }
@@ -165,4 +165,69 @@ test "a slice finds a List, and a tuple is a key too" {
   bytes: [u8] = [1, 2, 3]
   expect lists.get(bytes[1..]) == 1 and lists.get(bytes) is none
   expect pairs.get(("a", 2)) == 1 and pairs.get(("a", 3)) is none
+}
+
+test "the statistics of a small map, worked out by hand" {
+  var map = SpiralMap<Clashing, Int>.new()
+  expect map.probes() == Probes { hit: 0.0, miss: 1.0, worst: 1 }
+  expect map.memory()
+    == Memory { pages: 1, overflow_blocks: 0, bucket_bytes: 256, entry_capacity: 0 }
+
+  // With one bucket, 16 keys take blocks of 7, 2 and 7.
+  map = SpiralMap.new(Loads { grow_above: 16, shrink_at: 3 })
+  for id in 0..16 { map.put(Clashing { id, group: 0 }, id) }
+  expect map.probes() == Probes { hit: (7.0 + 2.0 * 2.0 + 3.0 * 7.0) / 16.0, miss: 3.0, worst: 3 }
+  expect map.memory()
+    == Memory { pages: 3, overflow_blocks: 2, bucket_bytes: 512, entry_capacity: 16 }
+  expect map.memory().bytes(24) == 512 + 16 * 24
+  expect map.steps == Steps {}
+
+  // The keys all go to bucket 2, which has 58.5% of the hashes, or all to bucket 3.
+  map.put(Clashing { id: 16, group: 0 }, 16)
+  expect map.steps == Steps { grown: 1, keys_moved: 17 }
+  is_in_bucket_2 = map.position(Clashing { id: 0, group: 0 }) < 1 << 31
+  expect (map.probes().miss - (1.0 + 2.0 * if is_in_bucket_2 { 0.585 } else { 0.415 })).abs()
+    < 0.001
+  map.retain((key, edit _) => key.id < 3)
+  expect map.steps
+    == Steps { grown: 1, shrunk: 1, keys_moved: if is_in_bucket_2 { 17 } else { 20 } }
+}
+
+// With random hashes, a miss should take 1.077 probes at every size. By linear hashing at the same
+// load, it would swing from 1.05 to 1.14 in each doubling.
+test "probes stay level, and steps stay small, as the map grows" {
+  var map = SpiralMap<Int, Int>.new()
+  for n in 1..=1 << 16 {
+    moved = map.steps.keys_moved
+    map.put(n, n)
+    expect map.steps.keys_moved - moved <= 21
+    if n >= 1 << 14 and n % 2048 == 0 {
+      probes = map.probes()
+      expect 1.025 < probes.hit < 1.045 and 1.065 < probes.miss < 1.09 and probes.worst <= 3
+    }
+  }
+}
+
+test "a steady turnover of keys takes no steps and no more memory" {
+  var map = SpiralMap<Int, Int>.new()
+  for n in 0..4000 { map.put(n, n) }
+  (steps, memory) = (map.steps, map.memory())
+  for n in 4000..20_000 {
+    map.remove(n - 4000)
+    map.put(n, n)
+    expect map.memory().pages == memory.pages
+  }
+
+  expect map.steps == steps
+}
+
+test "removing keys gives their memory back" {
+  var map = SpiralMap<Int, Int>.new()
+  for n in 0..20_000 { map.put(n, n) }
+  full = map.memory().bytes(16)
+  map.retain((key, edit _) => key < 1000)
+  expect map.memory().bytes(16) < full / 5
+  map.retain((_, edit _) => false)
+  expect map.memory()
+    == Memory { pages: 3, overflow_blocks: 0, bucket_bytes: 512, entry_capacity: 4 }
 }
