@@ -4,6 +4,7 @@
 // overflow block is empty, and the newest comes first in its chain. All of a chain's other blocks
 // are full, including the one in the slot.
 
+import hint
 import ./address { Position, bucket_of, slot_at, slot_of }
 import ./pages { Pages }
 
@@ -19,41 +20,42 @@ type Link = u32
 
 const no_link: Link = 0
 
-// The positions are side by side so that one vector instruction compares them all.
+// `head` has each cell's position, and then the number of cells. The compiler compares all eight
+// with one vector instruction, which it doesn't do for an array of seven.
 type Block {
-  positions: [Position; block_cells] = [0; block_cells],
-  size: u32 = 0,
+  head: [u32; block_cells + 1] = [0; block_cells + 1],
   entries: [u32; block_cells] = [0; block_cells],
   next: Link = no_link,
 }
 
-fn Block.cell(self, lane: Int) -> Cell {
-  Cell { position: @positions[lane], entry: @entries[lane] }
-}
+fn Block.size(self) -> u32 { @head[block_cells] }
+
+fn Block.cell(self, lane: Int) -> Cell { Cell { position: @head[lane], entry: @entries[lane] } }
 
 fn Block.set(edit self, lane: Int, cell: Cell) {
-  @positions[lane] = cell.position
   @entries[lane] = cell.entry
+  @head[lane] = cell.position
 }
 
 fn Block.push(edit self, cell: Cell) {
-  @set(@size, cell)
-  @size += 1
+  size = @size()
+  @set(size, cell)
+  @head[block_cells] = size + 1
 }
 
 fn Block.pop(edit self) -> Cell {
-  @size -= 1
-  @cell(@size)
+  @head[block_cells] -= 1
+  @cell(@size())
 }
 
 // Returns the lane of the cell that has this position, and an entry that `is_wanted` accepts.
 inline fn Block.find(self, position: Position, is_wanted: fn(u32) -> Bool) -> Int? {
   var lanes: u32 = 0
-  for lane in 0..block_cells {
-    lanes |= if @positions[lane] == position { u32(1) << lane } else { 0 }
+  for lane in 0..block_cells + 1 {
+    lanes |= if @head[lane] == position { u32(1) << lane } else { 0 }
   }
 
-  lanes &= (u32(1) << @size) - 1
+  lanes &= (u32(1) << @size()) - 1
   while lanes != 0 {
     lane = lanes.trailing_zeros()
     if is_wanted(@entries[lane]) { return lane }
@@ -86,27 +88,44 @@ fn Buckets.block(self, slot: Size, link: Link) -> edit Block {
 // Finds the cell that has this position, and an entry that `is_wanted` accepts.
 pub inline fn Buckets.find(self, position: Position, is_wanted: fn(u32) -> Bool) -> Found? {
   slot = slot_at(position, @count())
-  var link = no_link
-  loop {
-    block = @block(slot, link)
+  block = @slots.at(slot)
+  if block.find(position, is_wanted) is some(lane) {
+    return Found { slot, link: no_link, lane, entry: block.entries[lane] }
+  }
+
+  if block.next == no_link { none } else { @find_in_overflow(slot, position, is_wanted) }
+}
+
+// Few lookups get this far, so it's kept out of their code.
+fn Buckets.find_in_overflow(
+  self,
+  slot: Size,
+  position: Position,
+  is_wanted: fn(u32) -> Bool,
+) -> Found? {
+  hint.no_inline()
+  var link = @slots.at(slot).next
+  while link != no_link {
+    block = @linked(link)
     if block.find(position, is_wanted) is some(lane) {
       return Found { slot, link, lane, entry: block.entries[lane] }
     }
 
     link = block.next
-    if link == no_link { return none }
   }
+
+  none
 }
 
 pub inline fn Buckets.add(edit self, cell: Cell) {
   slot = slot_at(cell.position, @count())
   edit block = @slots.at(slot)
-  if block.size < block_cells { block.push(cell) } else { @add_to_overflow(slot, cell) }
+  if block.size() < block_cells { block.push(cell) } else { @add_to_overflow(slot, cell) }
 }
 
 fn Buckets.add_to_overflow(edit self, slot: Size, cell: Cell) {
   next = @slots.at(slot).next
-  if next == no_link or @linked(next).size == block_cells {
+  if next == no_link or @linked(next).size() == block_cells {
     @overflow.push(Block { next })
     @slots.at(slot).next = Link(@overflow.size)
   }
@@ -120,11 +139,17 @@ pub fn Buckets.renumber(edit self, found: Found, entry: u32) {
 }
 
 // Removes a cell, and fills its lane from the one block of its chain that needn't be full.
-pub fn Buckets.remove(edit self, found: Found) {
+pub inline fn Buckets.remove(edit self, found: Found) {
+  edit block = @slots.at(found.slot)
+  if block.next == no_link { block.set(found.lane, block.pop()) } else { @remove_from_chain(found) }
+}
+
+fn Buckets.remove_from_chain(edit self, found: Found) {
+  hint.no_inline()
   newest = @slots.at(found.slot).next
-  filler = @block(found.slot, newest).pop()
+  filler = @linked(newest).pop()
   @block(found.slot, found.link).set(found.lane, filler)
-  if newest != no_link and @linked(newest).size == 0 { _ = @release_overflow(found.slot) }
+  if @linked(newest).size() == 0 { _ = @release_overflow(found.slot) }
 }
 
 // Retires the most crowded bucket into two new ones, and returns how many cells it held.
@@ -134,15 +159,16 @@ pub fn Buckets.grow(edit self) -> Size {
   overflow = @take_overflow(slot)
   block = @slots.at(slot)
   var halves = [Block {}; 2]
-  for lane in 0..block.size {
+  for lane in 0..block.size() {
     cell = block.cell(lane)
     halves[bucket_of(cell.position, retired + 1) & 1].push(cell)
   }
 
   @slots.at(slot) = halves[0]
   @slots.push(halves[1])
+  @slots.prefetch(slot_of(retired + 1))  // The next step will read this.
   for each in overflow { @add_cells(each) }
-  block.size + overflow.sum(each => Int(each.size))
+  block.size() + overflow.sum(each => Int(each.size()))
 }
 
 // Undoes the last growth step, and returns how many cells it moved. The even one of the two newest
@@ -152,13 +178,14 @@ pub fn Buckets.shrink(edit self) -> Size {
 
   overflow = @take_overflow(@count() - 1)
   block = @slots.pop()
+  @slots.prefetch(slot_of(max(@count() - 1, 1)))  // The next step will merge into this.
   @add_cells(block)
   for each in overflow { @add_cells(each) }
-  block.size + overflow.sum(each => Int(each.size))
+  block.size() + overflow.sum(each => Int(each.size()))
 }
 
 fn Buckets.add_cells(edit self, block: Block) {
-  for lane in 0..block.size { @add(block.cell(lane)) }
+  for lane in 0..block.size() { @add(block.cell(lane)) }
 }
 
 // Takes a bucket's overflow blocks out of the table. Call it before changing the number of buckets,
@@ -177,7 +204,7 @@ fn Buckets.release_overflow(edit self, slot: Size) -> Block {
   released = @overflow.swap_remove(gap - 1)
   @slots.at(slot).next = released.next
   if gap != last {
-    owner = slot_at(@linked(gap).positions[0], @count())
+    owner = slot_at(@linked(gap).cell(0).position, @count())
     var before = no_link
     while @block(owner, before).next != last { before = @block(owner, before).next }
     @block(owner, before).next = gap
@@ -203,8 +230,8 @@ pub fn Buckets.probes(self) -> Probes {
     loop {
       block = @block(slot_of(bucket), link)
       depth += 1
-      cells += block.size
-      hit_total += depth * block.size
+      cells += block.size()
+      hit_total += depth * block.size()
       link = block.next
       if link == no_link { break }
     }

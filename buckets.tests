@@ -12,9 +12,9 @@ fn checked_contents(buckets: Buckets) -> List<List<u32>> {
     }
 
     for depth, block in chain {
-      if depth == 1 { expect block.size > 0 } else if chain.size > 1 { expect block.size == 7 }
-      for lane in 0..block.size {
-        expect slot_at(block.positions[lane], buckets.count()) == slot
+      if depth == 1 { expect block.size() > 0 } else if chain.size > 1 { expect block.size() == 7 }
+      for lane in 0..block.size() {
+        expect slot_at(block.head[lane], buckets.count()) == slot
         entries.push(block.entries[lane])
       }
     }

@@ -6,7 +6,6 @@
 
 pub module
 
-import splitmix
 import type_parts { Array, Slice }
 
 pub trait Hash reads {
@@ -43,7 +42,7 @@ every other Hash is MapKey {
 }
 
 inline fn mix_word(word: u64, state: u64) -> u64 {
-  splitmix.mix((state +% splitmix.increment) ^ word)
+  fold(word ^ state ^ 0x4528_21e6_38d0_1377, 0xbe54_66cf_34e9_0c6d) *% 0x9e37_79b9_7f4a_7c15
 }
 
 // Multiplies two words, and folds the product's halves together.

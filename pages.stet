@@ -21,6 +21,10 @@ pub fn Pages.page_count(self) -> Size { @pages.size }
 
 pub fn Pages.at(self, index: Size) -> edit T { @pages[index >> page_bits][index & (page_size - 1)] }
 
+pub inline fn Pages.prefetch(self, index: Size) {
+  @pages[index >> page_bits].prefetch(index & (page_size - 1))
+}
+
 pub inline fn Pages.push(edit self, take item: T) {
   // Room that's free is used before more is requested.
   claim @size == old @size + 1

@@ -75,7 +75,7 @@ pub fn SpiralMap.get(self, key: K.View) -> edit V? {
 }
 
 // Stores a value, and returns the one that it replaced.
-pub fn SpiralMap.put(edit self, take key: K, take value: V) -> ignorable V? {
+pub inline fn SpiralMap.put(edit self, take key: K, take value: V) -> ignorable V? {
   position = @position(key)
   if @find_key(key, position) is some(found) {
     return replace(edit @entries.at(found.entry).value, value)
@@ -106,7 +106,7 @@ pub fn SpiralMap.get_or_insert_by<K, V, E>(
 }
 
 // Removes a key, and returns its value. The last entry takes its place in the order.
-pub fn SpiralMap.remove(edit self, key: K.View) -> ignorable V? {
+pub inline fn SpiralMap.remove(edit self, key: K.View) -> ignorable V? {
   found = try @find(key, @position(key))
   @remove_found(found)
 }
@@ -178,7 +178,7 @@ inline fn SpiralMap.find_key(self, key: K, position: Position) -> Found? {
 }
 
 // Finds the cell that refers to an entry.
-fn SpiralMap.find_entry(self, index: Size) -> Found {
+inline fn SpiralMap.find_entry(self, index: Size) -> Found {
   position = @position(@entries.at(index).key)
   @buckets.find(position, entry => entry == index) else panic("a key's hash has changed")
 }
@@ -197,7 +197,7 @@ inline fn SpiralMap.add(edit self, position: Position, take entry: Entry<K, V>) 
   index
 }
 
-fn SpiralMap.remove_found(edit self, found: Found) -> V {
+inline fn SpiralMap.remove_found(edit self, found: Found) -> V {
   @buckets.remove(found)
   @size -= 1
   if found.entry != @size { @buckets.renumber(@find_entry(@size), found.entry) }
