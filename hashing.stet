@@ -4,8 +4,6 @@
 // Careful: the hash is quick and not cryptographic. If an attacker chooses the keys, give the key's
 // type a line of its own that calls std's siphash.
 
-pub module
-
 import type_parts { Array, Slice }
 
 pub trait Hash reads {

@@ -9,10 +9,12 @@ pub module
 
 import ./address { Position, position_of }
 import ./buckets { Buckets, Cell, Found }
-import ./hashing { Hash, MapKey }
+import ./hashing
 import ./loads
 import ./pages { Pages }
 
+pub trait Hash = hashing.Hash
+pub trait MapKey = hashing.MapKey
 pub type Loads = loads.Loads
 pub type Probes = buckets.Probes
 
