@@ -1,0 +1,53 @@
+// Runs maps at sizes that the ordinary tests don't reach, where they span thousands of pages.
+import spiral { SpiralMap }
+
+data Broken { rule: Text }
+
+fn check(holds: Bool, rule: Str) {
+  if not holds { fail Broken { rule } }
+}
+
+fn check_probes(map: SpiralMap<Int, Int>, margin: F64) {
+  probes = map.probes()
+  check(
+    (probes.hit - 1.030).abs() < margin and (probes.miss - 1.077).abs() < margin,
+    "probes are level",
+  )
+}
+
+fn grow_and_shrink(count: Int) {
+  var map = SpiralMap<Int, Int>.new()
+  for key in 0..count {
+    before = map.steps
+    map.put(key, -key)
+    check(map.steps.grown <= before.grown + 1, "an insert takes at most one step")
+    check(map.steps.keys_moved <= before.keys_moved + 28, "a step moves few keys")
+    if map.size % 250_000 == 0 { check_probes(map, 0.005) }
+  }
+
+  check(map.memory().bytes(16) < 34 * count, "a key takes under 34 bytes")
+  for key in 0..count {
+    check(map.get(key) == -key and not map.has(-1 - key), "keys are found")
+  }
+
+  for key in 0..count {
+    check(map.remove(key) == -key, "keys are found while the table shrinks")
+    check(map.memory().bytes(16) < 50 * map.size + 250_000, "memory is given back")
+  }
+
+  check(map.bucket_count() == 1 and map.memory().bytes(16) < 1000, "an emptied map is small")
+}
+
+// A weak hash would bunch up keys that differ only in some of their bits.
+fn try_strides() {
+  for shift in 0..=44 {
+    var map = SpiralMap<Int, Int>.new()
+    for n in 0..100_000 { map.put(n << shift, n) }
+    check_probes(map, 0.01)
+  }
+}
+
+fn main() {
+  grow_and_shrink(3_000_000)
+  try_strides()
+}
