@@ -4,7 +4,6 @@
 // overflow block is empty, and the newest comes first in its chain. All of a chain's other blocks
 // are full, including the one in the slot.
 
-import hint
 import ./address { Position, bucket_of, slot_at, slot_of }
 import ./pages { Pages }
 
@@ -96,14 +95,13 @@ pub inline fn Buckets.find(self, position: Position, is_wanted: fn(u32) -> Bool)
   if block.next == no_link { none } else { @find_in_overflow(slot, position, is_wanted) }
 }
 
-// Few lookups get this far, so it's kept out of their code.
+// Few lookups get this far, so it's apart from the loop-free path in `find`.
 fn Buckets.find_in_overflow(
   self,
   slot: Size,
   position: Position,
   is_wanted: fn(u32) -> Bool,
 ) -> Found? {
-  hint.no_inline()
   var link = @slots.at(slot).next
   while link != no_link {
     block = @linked(link)
@@ -145,7 +143,6 @@ pub inline fn Buckets.remove(edit self, found: Found) {
 }
 
 fn Buckets.remove_from_chain(edit self, found: Found) {
-  hint.no_inline()
   newest = @slots.at(found.slot).next
   filler = @linked(newest).pop()
   @block(found.slot, found.link).set(found.lane, filler)
