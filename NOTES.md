@@ -13,3 +13,15 @@
 4. Space that a retired bucket leaves is used again before more is requested.
 5. Lookups take about as many probes at one size as at any other.
 6. When I remove keys, I get their memory back.
+
+## Other rules
+- A probe is the reading of one block of up to 7 keys, and not the comparing of one key.
+- The thresholds are whole numbers of keys per bucket, with 1 <= shrink_at < grow_above <= 255.
+- The package uses no ports, so the seed is 0 unless the caller gives one.
+- The buckets, the overflow blocks and the entries each keep up to a page and a half of free room, so
+  that going back and forth at a page's edge doesn't keep allocating. A first page starts with room
+  for 4 items, and doubles or halves.
+- `memory()` counts the room that the map asked for. In a copy of a map, the last page of each kind
+  may really have more or less.
+- `retain` visits the entries from last to first. If its closure fails, the removals so far stand.
+- `clear` keeps the thresholds and the seed, and sets the counts of steps back to 0.
