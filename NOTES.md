@@ -15,7 +15,7 @@
 6. When I remove keys, I get their memory back.
 
 ## Other rules
-- A probe is the reading of one block of up to 7 keys, and not the comparing of one key.
+- A probe is the reading of one block of up to 11 keys, and not the comparing of one key.
 - The thresholds are whole numbers of keys per bucket, with 1 <= shrink_at < grow_above <= 255.
 - The package uses no ports, so the seed is 0 unless the caller gives one.
 - The buckets, the overflow blocks and the entries each keep up to a page and a half of free room, so

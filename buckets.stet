@@ -1,151 +1,100 @@
 // The table itself, which finds an entry's number from its key's position. It never sees a key.
 //
-// A bucket is a block of 64 bytes in its slot, and a chain of overflow blocks if it needs them. No
-// overflow block is empty, and the newest comes first in its chain. All of a chain's other blocks
-// are full, including the one in the slot.
+// A bucket is a block in its slot, and a chain of overflow blocks if it needs them. No overflow
+// block is empty, and the newest comes first in its chain. All of a chain's other blocks are full,
+// including the one in the slot.
 
-import ./address { Position, bucket_of, slot_at, slot_of }
+import ./address { Bucket, BucketCount, Position, slot_of }
+import ./block { Block, Cell, Lane, Link, block_bytes, entry_mask, no_link }
 import ./pages { Pages }
+import ./turn { Home, Turn }
 
-const block_cells = 7
-const block_bytes = 64
+// `owner` is the slot whose chain has this block.
+type Overflow { block: Block, owner: u32 }
 
-// Keeping the whole position lets a step move a key without reading or hashing it, and lets a
-// lookup pass over nearly every other key.
-pub data Cell { position: Position, entry: u32 }
-
-// Names an overflow block by its index plus one, so that 0 can end a chain.
-type Link = u32
-
-const no_link: Link = 0
-
-// `head` has each cell's position, and then the number of cells. The compiler compares all eight
-// with one vector instruction, which it doesn't do for an array of seven.
-type Block {
-  head: [u32; block_cells + 1] = [0; block_cells + 1],
-  entries: [u32; block_cells] = [0; block_cells],
-  next: Link = no_link,
-}
-
-fn Block.size(self) -> u32 { @head[block_cells] }
-
-fn Block.cell(self, lane: Int) -> Cell { Cell { position: @head[lane], entry: @entries[lane] } }
-
-fn Block.set(edit self, lane: Int, cell: Cell) {
-  @entries[lane] = cell.entry
-  @head[lane] = cell.position
-}
-
-fn Block.push(edit self, cell: Cell) {
-  size = @size()
-  @set(size, cell)
-  @head[block_cells] = size + 1
-}
-
-fn Block.pop(edit self) -> Cell {
-  @head[block_cells] -= 1
-  @cell(@size())
-}
-
-// Returns the lane of the cell that has this position, and an entry that `is_wanted` accepts.
-inline fn Block.find(self, position: Position, is_wanted: fn(u32) -> Bool) -> Int? {
-  var lanes: u32 = 0
-  for lane in 0..block_cells + 1 {
-    lanes |= if @head[lane] == position { u32(1) << lane } else { 0 }
-  }
-
-  lanes &= (u32(1) << @size()) - 1
-  while lanes != 0 {
-    lane = lanes.trailing_zeros()
-    if is_wanted(@entries[lane]) { return lane }
-    lanes &= lanes - 1
-  }
-
-  none
-}
+const overflow_bytes = block_bytes + 4
 
 // Where a cell was found. Any change to the table makes it stale. `link` is no_link if the cell is
 // in the slot's own block.
-pub type Found { slot: Size, link: Link, lane: Int, pub readonly entry: u32 }
+pub type Found { slot: Size, link: Link, lane: Lane, pub readonly entry: u32 }
 
-pub type Buckets { slots: Pages<Block>, overflow: Pages<Block> }
+// Every entry's number has to fit in the turn's entry_mask, even after a shrinking step.
+pub type Buckets { slots: Pages<Block>, overflow: Pages<Overflow>, turn: Turn }
 
 pub fn Buckets.new() -> Buckets {
   var slots = Pages<Block>.new()
-  slots.push(Block {})
-  Buckets { slots, overflow: Pages.new() }
+  slots.push(Block.new())
+  Buckets { slots, overflow: Pages.new(), turn: Turn.new(1) }
 }
 
-pub fn Buckets.count(self) -> Size { @slots.size }
+pub fn Buckets.count(self) -> BucketCount { @turn.count }
 
-fn Buckets.linked(self, link: Link) -> edit Block { @overflow.at(link - 1) }
+pub inline fn Buckets.home(self, position: Position) -> Home { @turn.home(position) }
+
+fn Buckets.linked(self, link: Link) -> edit Block { @overflow.at(link - 1).block }
 
 fn Buckets.block(self, slot: Size, link: Link) -> edit Block {
   if link == no_link { @slots.at(slot) } else { @linked(link) }
 }
 
-// Finds the cell that has this position, and an entry that `is_wanted` accepts.
-pub inline fn Buckets.find(self, position: Position, is_wanted: fn(u32) -> Bool) -> Found? {
-  slot = slot_at(position, @count())
-  block = @slots.at(slot)
-  if block.find(position, is_wanted) is some(lane) {
-    return Found { slot, link: no_link, lane, entry: block.entries[lane] }
-  }
-
-  if block.next == no_link { none } else { @find_in_overflow(slot, position, is_wanted) }
-}
-
-// Few lookups get this far, so it's apart from the loop-free path in `find`.
-fn Buckets.find_in_overflow(
-  self,
-  slot: Size,
-  position: Position,
-  is_wanted: fn(u32) -> Bool,
-) -> Found? {
-  var link = @slots.at(slot).next
-  while link != no_link {
-    block = @linked(link)
-    if block.find(position, is_wanted) is some(lane) {
-      return Found { slot, link, lane, entry: block.entries[lane] }
+// Finds the cell that may have this position, and has an entry that `is_wanted` accepts.
+pub inline fn Buckets.find(self, home: Home, is_wanted: fn(u32) -> Bool) -> Found? {
+  var link = no_link
+  loop {
+    block = @block(home.slot, link)
+    var lanes = block.candidates(home.position)
+    while lanes != 0 {
+      lane = lanes.trailing_zeros()
+      entry = block.cell(lane).entry(@turn.entry_mask)
+      if is_wanted(entry) { return Found { slot: home.slot, link, lane, entry } }
+      lanes &= lanes - 1
     }
 
-    link = block.next
+    link = block.next()
+    if link == no_link { return none }
   }
-
-  none
 }
 
-pub inline fn Buckets.add(edit self, cell: Cell) {
-  slot = slot_at(cell.position, @count())
-  edit block = @slots.at(slot)
-  if block.size() < block_cells { block.push(cell) } else { @add_to_overflow(slot, cell) }
+pub inline fn Buckets.add(edit self, home: Home, entry: u32) {
+  require entry <= @turn.entry_mask
+
+  cell = Cell.new(home.position, home.level, entry)
+  edit block = @slots.at(home.slot)
+  if block.is_full() { @add_to_overflow(home.slot, cell) } else { block.add(cell) }
 }
 
 fn Buckets.add_to_overflow(edit self, slot: Size, cell: Cell) {
-  next = @slots.at(slot).next
-  if next == no_link or @linked(next).size() == block_cells {
-    @overflow.push(Block { next })
-    @slots.at(slot).next = Link(@overflow.size)
+  next = @slots.at(slot).next()
+  if next == no_link or @linked(next).is_full() {
+    var block = Block.new()
+    block.next() = next
+    @overflow.push(Overflow { block, owner: u32(slot) })
+    @slots.at(slot).next() = Link(@overflow.size)
   }
 
-  @linked(@slots.at(slot).next).push(cell)
+  @linked(@slots.at(slot).next()).add(cell)
 }
 
 // Makes a cell refer to another entry.
-pub fn Buckets.renumber(edit self, found: Found, entry: u32) {
-  @block(found.slot, found.link).entries[found.lane] = entry
+pub inline fn Buckets.renumber(edit self, found: Found, entry: u32) {
+  @block(found.slot, found.link).renumber(found.lane, found.entry, entry)
+}
+
+pub inline fn Buckets.remove(edit self, found: Found) {
+  edit block = @slots.at(found.slot)
+  if block.next() == no_link { block.remove(found.lane) } else { @remove_from_chain(found) }
 }
 
 // Removes a cell, and fills its lane from the one block of its chain that needn't be full.
-pub inline fn Buckets.remove(edit self, found: Found) {
-  edit block = @slots.at(found.slot)
-  if block.next == no_link { block.set(found.lane, block.pop()) } else { @remove_from_chain(found) }
-}
-
 fn Buckets.remove_from_chain(edit self, found: Found) {
-  newest = @slots.at(found.slot).next
-  filler = @linked(newest).pop()
-  @block(found.slot, found.link).set(found.lane, filler)
+  newest = @slots.at(found.slot).next()
+  if found.link == newest {
+    @linked(newest).remove(found.lane)
+  } else {
+    filler = @linked(newest).pop()
+    @block(found.slot, found.link).set(found.lane, filler)
+  }
+
   if @linked(newest).size() == 0 { _ = @release_overflow(found.slot) }
 }
 
@@ -154,18 +103,13 @@ pub fn Buckets.grow(edit self) -> Size {
   retired = @count()
   slot = slot_of(retired)
   overflow = @take_overflow(slot)
-  block = @slots.at(slot)
-  var halves = [Block {}; 2]
-  for lane in 0..block.size() {
-    cell = block.cell(lane)
-    halves[bucket_of(cell.position, retired + 1) & 1].push(cell)
-  }
-
-  @slots.at(slot) = halves[0]
-  @slots.push(halves[1])
+  edit block = @slots.at(slot)
+  moved = block.size()
+  odd = block.split(@turn.level())
+  @slots.push(odd)
+  @turn = Turn.new(retired + 1)
   @slots.prefetch(slot_of(retired + 1))  // The next step will read this.
-  for each in overflow { @add_cells(each) }
-  block.size() + overflow.sum(each => Int(each.size()))
+  moved + overflow.sum(each => @add_cells(each, retired))
 }
 
 // Undoes the last growth step, and returns how many cells it moved. The even one of the two newest
@@ -173,38 +117,54 @@ pub fn Buckets.grow(edit self) -> Size {
 pub fn Buckets.shrink(edit self) -> Size {
   require @count() > 1
 
-  overflow = @take_overflow(@count() - 1)
-  block = @slots.pop()
-  @slots.prefetch(slot_of(max(@count() - 1, 1)))  // The next step will merge into this.
-  @add_cells(block)
-  for each in overflow { @add_cells(each) }
-  block.size() + overflow.sum(each => Int(each.size()))
+  merged = @count() - 1
+  overflow = @take_overflow(merged)
+  odd = @slots.pop()
+  @turn = Turn.new(merged)
+  @slots.prefetch(slot_of(max(merged - 1, 1)))  // The next step will merge into this.
+  level = @turn.level()
+  var link = no_link
+  loop {
+    edit even = @block(slot_of(merged), link)
+    even.unsplit(level)
+    link = even.next()
+    if link == no_link { break }
+  }
+
+  @add_cells(odd, 2 * merged + 1) + overflow.sum(each => @add_cells(each, 2 * merged + 1))
 }
 
-fn Buckets.add_cells(edit self, block: Block) {
-  for lane in 0..block.size() { @add(block.cell(lane)) }
+// Adds the cells of a block from a bucket that's no longer in use, and returns how many it had.
+inline fn Buckets.add_cells(edit self, block: Block, bucket: Bucket) -> Size {
+  mask = entry_mask(bucket.bit_width() - 1)
+  var rest = copy block
+  for _ in 0..block.size() {
+    cell = rest.pop()
+    @add(@home(cell.position(bucket)), cell.entry(mask))
+  }
+
+  block.size()
 }
 
-// Takes a bucket's overflow blocks out of the table. Call it before changing the number of buckets,
-// since release_overflow finds other chains by their positions.
-fn Buckets.take_overflow(edit self, slot: Size) -> List<Block> {
+// Takes a bucket's overflow blocks out of the table.
+inline fn Buckets.take_overflow(edit self, slot: Size) -> List<Block> {
   var blocks = List<Block>()
-  while @slots.at(slot).next != no_link { blocks.push(@release_overflow(slot)) }
+  while @slots.at(slot).next() != no_link { blocks.push(@release_overflow(slot)) }
   blocks
 }
 
 // Takes out a bucket's first overflow block. The last one in the pages moves into the gap, so there
 // are never any holes, and whole pages can be given back.
 fn Buckets.release_overflow(edit self, slot: Size) -> Block {
-  gap = @slots.at(slot).next
+  gap = @slots.at(slot).next()
   last = Link(@overflow.size)
-  released = @overflow.swap_remove(gap - 1)
-  @slots.at(slot).next = released.next
+  released = @overflow.swap_remove(gap - 1).block
+  @slots.at(slot).next() = released.next()
   if gap != last {
-    owner = slot_at(@linked(gap).cell(0).position, @count())
+    owner = @overflow.at(gap - 1).owner
     var before = no_link
-    while @block(owner, before).next != last { before = @block(owner, before).next }
-    @block(owner, before).next = gap
+    while @block(owner, before).next() != last { before = @block(owner, before).next() }
+    @block(owner, before).next() = gap
   }
 
   released
@@ -229,7 +189,7 @@ pub fn Buckets.probes(self) -> Probes {
       depth += 1
       cells += block.size()
       hit_total += depth * block.size()
-      link = block.next
+      link = block.next()
       if link == no_link { break }
     }
 
@@ -245,4 +205,6 @@ pub fn Buckets.overflow_blocks(self) -> Size { @overflow.size }
 
 pub fn Buckets.page_count(self) -> Size { @slots.page_count() + @overflow.page_count() }
 
-pub fn Buckets.bytes(self) -> Size { (@slots.capacity + @overflow.capacity) * block_bytes }
+pub fn Buckets.bytes(self) -> Size {
+  @slots.capacity * block_bytes + @overflow.capacity * overflow_bytes
+}

@@ -1,25 +1,38 @@
 import splitmix
+import ./address { slot_at }
+
+// What a cell stands for.
+data Item { position: Position, entry: u32 }
+
+// A table of one bucket can number this many entries, which is twice what a map gives it.
+const max_entries = 512
+
+fn Buckets.add_item(edit self, item: Item) { @add(@home(item.position), item.entry) }
 
 // Returns each slot's entries in order, and checks all that the top of buckets.stet says.
 fn checked_contents(buckets: Buckets) -> List<List<u32>> {
-  var contents = List<List<u32>>(), links = List<Int>()
-  for slot in 0..buckets.count() {
+  var contents = List.filled(buckets.count(), List<u32>()), links = List<Int>()
+  for bucket in buckets.count()..2 * buckets.count() {
+    slot = slot_of(bucket)
     var chain: List<Block> = [buckets.slots.at(slot)], entries = List<u32>()
-    while chain[chain.size - 1].next != no_link {
-      link = chain[chain.size - 1].next
+    while chain[chain.size - 1].next() != no_link {
+      link = chain[chain.size - 1].next()
       links.push(link)
-      chain.push(buckets.overflow.at(link - 1))
+      chain.push(buckets.linked(link))
+      expect buckets.overflow.at(link - 1).owner == slot
     }
 
     for depth, block in chain {
-      if depth == 1 { expect block.size() > 0 } else if chain.size > 1 { expect block.size() == 7 }
-      for lane in 0..block.size() {
-        expect slot_at(block.head[lane], buckets.count()) == slot
-        entries.push(block.entries[lane])
+      if depth == 1 { expect block.size() > 0 } else if chain.size > 1 { expect block.is_full() }
+      var rest = copy block
+      for _ in 0..block.size() {
+        cell = rest.pop()
+        expect slot_at(cell.position(bucket), buckets.count()) == slot
+        entries.push(cell.entry(buckets.turn.entry_mask))
       }
     }
 
-    contents.push(entries.sorted())
+    contents[slot] = entries.sorted()
   }
 
   // Every overflow block is in exactly one chain, so none has leaked.
@@ -27,11 +40,11 @@ fn checked_contents(buckets: Buckets) -> List<List<u32>> {
   contents
 }
 
-fn find_cell(buckets: Buckets, cell: Cell) -> Found? {
-  buckets.find(cell.position, entry => entry == cell.entry)
+fn find_cell(buckets: Buckets, cell: Item) -> Found? {
+  buckets.find(buckets.home(cell.position), entry => entry == cell.entry)
 }
 
-fn expect_holds_just(buckets: Buckets, cells: [Cell]) {
+fn expect_holds_just(buckets: Buckets, cells: [Item]) {
   expect checked_contents(buckets).flatten().sorted() == cells.map(cell => cell.entry).sorted()
   expect cells.all(cell => find_cell(buckets, cell)?.entry == cell.entry)
 }
@@ -50,17 +63,17 @@ type Step =
 type Steps = List<Step> where it.size <= 40
 
 test "every cell stays findable after each step" (steps: Steps) {
-  var buckets = Buckets.new(), cells = List<Cell>(), entry: u32 = 0
+  var buckets = Buckets.new(), cells = List<Item>(), entry: u32 = 0
   for step in steps {
     match step {
-      :add_same(high, count) => for _ in 0..count {
-        cells.push(Cell { position: u32(high) << 24, entry })
-        buckets.add(cells[cells.size - 1])
+      :add_same(high, count) => for _ in 0..min(count, max_entries - Int(entry)) {
+        cells.push(Item { position: u32(high) << 24, entry })
+        buckets.add_item(cells[cells.size - 1])
         entry += 1
       }
-      :add_scattered(count) => for _ in 0..count {
-        cells.push(Cell { position: u32.wrap(splitmix.mix(entry)), entry })
-        buckets.add(cells[cells.size - 1])
+      :add_scattered(count) => for _ in 0..min(count, max_entries - Int(entry)) {
+        cells.push(Item { position: u32.wrap(splitmix.mix(entry)), entry })
+        buckets.add_item(cells[cells.size - 1])
         entry += 1
       }
       :remove(pick, count) => for _ in 0..min(count, cells.size) {
@@ -68,7 +81,7 @@ test "every cell stays findable after each step" (steps: Steps) {
         buckets.remove(try find_cell(buckets, cell))
         expect find_cell(buckets, cell) is none
       }
-      :renumber(pick) => if not cells.is_empty() {
+      :renumber(pick) => if not cells.is_empty() and entry < max_entries {
         edit cell = cells[Int(pick) % cells.size]
         buckets.renumber(try find_cell(buckets, cell), entry)
         cell.entry = entry
@@ -85,7 +98,7 @@ test "every cell stays findable after each step" (steps: Steps) {
 fn scattered(count: Size) -> Buckets {
   var buckets = Buckets.new()
   for n in 0..count {
-    buckets.add(Cell { position: u32.wrap(splitmix.mix(u64(n))), entry: u32(n) })
+    buckets.add_item(Item { position: u32.wrap(splitmix.mix(u64(n))), entry: u32(n) })
   }
 
   buckets
@@ -121,5 +134,6 @@ test "a shrinking step undoes a growth step" {
 }
 
 test "an empty lane isn't mistaken for entry 0 at position 0" {
-  expect Buckets.new().find(0, _ => true) is none
+  buckets = Buckets.new()
+  expect buckets.find(buckets.home(0), _ => true) is none
 }

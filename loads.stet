@@ -4,7 +4,7 @@ must not panic
 
 import ./address { BucketCount }
 
-// Two thresholds, in keys per bucket. A bucket has room for 7 keys before it overflows, and the
+// Two thresholds, in keys per bucket. A bucket has room for 11 keys before it overflows, and the
 // most crowded one has about 1.44 times the average.
 pub data Loads { grow_above: u8 = 4, shrink_at: u8 = 2 } where 1 <= shrink_at < grow_above
 

@@ -7,11 +7,12 @@
 
 pub module
 
-import ./address { Position, position_of }
-import ./buckets { Buckets, Cell, Found }
+import ./address { position_of }
+import ./buckets { Buckets, Found }
 import ./hashing
 import ./loads
 import ./pages { Pages }
+import ./turn { Home }
 
 pub trait Hash = hashing.Hash
 pub trait MapKey = hashing.MapKey
@@ -68,30 +69,30 @@ pub fn SpiralMap.is_empty(self) -> Bool { @size == 0 }
 
 pub fn SpiralMap.bucket_count(self) -> Size { @buckets.count() }
 
-pub fn SpiralMap.has(self, key: K.View) -> Bool { @find(key, @position(key)) is not none }
+pub fn SpiralMap.has(self, key: K.View) -> Bool { @find(key, @home(key)) is not none }
 
 // Returns the value itself and not a copy, so "if edit map.get(key) is some(value)" can change it.
 pub fn SpiralMap.get(self, key: K.View) -> edit V? {
-  found = try @find(key, @position(key))
+  found = try @find(key, @home(key))
   @entries.at(found.entry).value
 }
 
 // Stores a value, and returns the one that it replaced.
 pub inline fn SpiralMap.put(edit self, take key: K, take value: V) -> ignorable V? {
-  position = @position(key)
-  if @find_key(key, position) is some(found) {
+  home = @home(key)
+  if @find_key(key, home) is some(found) {
     return replace(edit @entries.at(found.entry).value, value)
   }
 
-  _ = @add(position, Entry { key, value })
+  _ = @add(home, Entry { key, value })
   none
 }
 
 // Returns the key's value, which is first set to `value` if the key is new. So
 // "map.get_or_insert(word, 0) += 1" counts a word.
 pub fn SpiralMap.get_or_insert(edit self, key: K.View, take value: V) -> edit V {
-  position = @position(key)
-  index = @find(key, position)?.entry else @add(position, Entry { key: K.from_view(key), value })
+  home = @home(key)
+  index = @find(key, home)?.entry else @add(home, Entry { key: K.from_view(key), value })
   @entries.at(index).value
 }
 
@@ -101,15 +102,14 @@ pub fn SpiralMap.get_or_insert_by<K, V, E>(
   key: K.View,
   make: fn() -> V fails E,
 ) -> edit V fails E {
-  position = @position(key)
-  index =
-    @find(key, position)?.entry else @add(position, Entry { key: K.from_view(key), value: make() })
+  home = @home(key)
+  index = @find(key, home)?.entry else @add(home, Entry { key: K.from_view(key), value: make() })
   @entries.at(index).value
 }
 
 // Removes a key, and returns its value. The last entry takes its place in the order.
 pub inline fn SpiralMap.remove(edit self, key: K.View) -> ignorable V? {
-  found = try @find(key, @position(key))
+  found = try @find(key, @home(key))
   @remove_found(found)
 }
 
@@ -166,32 +166,34 @@ SpiralMap<K, V: Equal> is Equal {
 }
 
 fn SpiralMap.has_entry<K, V: Equal>(self, key: K, value: V) -> Bool {
-  @find_key(key, @position(key)) is some(found) and @entries.at(found.entry).value == value
+  @find_key(key, @home(key)) is some(found) and @entries.at(found.entry).value == value
 }
 
-inline fn SpiralMap.position(self, key: any Hash) -> Position { position_of(key.hash(@seed)) }
-
-inline fn SpiralMap.find(self, key: K.View, position: Position) -> Found? {
-  @buckets.find(position, entry => @entries.at(entry).key.matches(key))
+inline fn SpiralMap.home(self, key: any Hash) -> Home {
+  @buckets.home(position_of(key.hash(@seed)))
 }
 
-inline fn SpiralMap.find_key(self, key: K, position: Position) -> Found? {
-  @buckets.find(position, entry => @entries.at(entry).key == key)
+inline fn SpiralMap.find(self, key: K.View, home: Home) -> Found? {
+  @buckets.find(home, entry => @entries.at(entry).key.matches(key))
+}
+
+inline fn SpiralMap.find_key(self, key: K, home: Home) -> Found? {
+  @buckets.find(home, entry => @entries.at(entry).key == key)
 }
 
 // Finds the cell that refers to an entry.
 inline fn SpiralMap.find_entry(self, index: Size) -> Found {
-  position = @position(@entries.at(index).key)
-  @buckets.find(position, entry => entry == index) else panic("a key's hash has changed")
+  home = @home(@entries.at(index).key)
+  @buckets.find(home, entry => entry == index) else panic("a key's hash has changed")
 }
 
 // Adds an entry whose key is new, and returns its index.
-inline fn SpiralMap.add(edit self, position: Position, take entry: Entry<K, V>) -> u32 {
+inline fn SpiralMap.add(edit self, home: Home, take entry: Entry<K, V>) -> u32 {
   index = u32.of(@size) else panic("a SpiralMap holds at most 2^32 keys")
   @entries.push(entry)
-  @buckets.add(Cell { position, entry: index })
+  @buckets.add(home, index)
   @size += 1
-  if @loads.should_grow(@size, @bucket_count()) {
+  if @loads.should_grow(@size, @buckets.count()) {
     @steps.keys_moved += @buckets.grow()
     @steps.grown += 1
   }
@@ -204,7 +206,7 @@ inline fn SpiralMap.remove_found(edit self, found: Found) -> V {
   @size -= 1
   if found.entry != @size { @buckets.renumber(@find_entry(@size), found.entry) }
   removed = @entries.swap_remove(found.entry)
-  if @loads.should_shrink(@size, @bucket_count()) {
+  if @loads.should_shrink(@size, @buckets.count()) {
     @steps.keys_moved += @buckets.shrink()
     @steps.shrunk += 1
   }

@@ -173,37 +173,43 @@ test "the statistics of a small map, worked out by hand" {
   expect map.memory()
     == Memory { pages: 1, overflow_blocks: 0, bucket_bytes: 256, entry_capacity: 0 }
 
-  // With one bucket, 16 keys take blocks of 7, 2 and 7.
-  map = SpiralMap.new(Loads { grow_above: 16, shrink_at: 3 })
-  for id in 0..16 { map.put(Clashing { id, group: 0 }, id) }
-  expect map.probes() == Probes { hit: (7.0 + 2.0 * 2.0 + 3.0 * 7.0) / 16.0, miss: 3.0, worst: 3 }
+  // With one bucket, 24 keys take blocks of 11, 2 and 11.
+  map = SpiralMap.new(Loads { grow_above: 24, shrink_at: 3 })
+  for id in 0..24 { map.put(Clashing { id, group: 0 }, id) }
+  expect map.probes() == Probes { hit: (11.0 + 2.0 * 2.0 + 3.0 * 11.0) / 24.0, miss: 3.0, worst: 3 }
   expect map.memory()
-    == Memory { pages: 3, overflow_blocks: 2, bucket_bytes: 512, entry_capacity: 16 }
-  expect map.memory().bytes(24) == 512 + 16 * 24
+    == Memory { pages: 3, overflow_blocks: 2, bucket_bytes: 4 * 64 + 4 * 68, entry_capacity: 32 }
+  expect map.memory().bytes(24) == 528 + 32 * 24
   expect map.steps == Steps {}
 
   // The keys all go to bucket 2, which has 58.5% of the hashes, or all to bucket 3.
-  map.put(Clashing { id: 16, group: 0 }, 16)
-  expect map.steps == Steps { grown: 1, keys_moved: 17 }
-  is_in_bucket_2 = map.position(Clashing { id: 0, group: 0 }) < 1 << 31
+  map.put(Clashing { id: 24, group: 0 }, 24)
+  expect map.steps == Steps { grown: 1, keys_moved: 25 }
+  is_in_bucket_2 = map.home(Clashing { id: 0, group: 0 }).position < 1 << 31
   expect (map.probes().miss - (1.0 + 2.0 * if is_in_bucket_2 { 0.585 } else { 0.415 })).abs()
     < 0.001
   map.retain((key, edit _) => key.id < 3)
   expect map.steps
-    == Steps { grown: 1, shrunk: 1, keys_moved: if is_in_bucket_2 { 17 } else { 20 } }
+    == Steps { grown: 1, shrunk: 1, keys_moved: if is_in_bucket_2 { 25 } else { 28 } }
 }
 
-// With random hashes, a miss should take 1.077 probes at every size. By linear hashing at the same
-// load, it would swing from 1.05 to 1.14 in each doubling.
+// With random hashes, a miss should take 1.003 probes at every size. At 7 keys a bucket, where the
+// swings are easier to see, it should take 1.094. By linear hashing, those would swing from 1.001
+// to 1.014, and from 1.05 to 1.19, in each doubling.
 test "probes stay level, and steps stay small, as the map grows" {
-  var map = SpiralMap<Int, Int>.new()
+  var map = SpiralMap<Int, Int>.new(), crowded = SpiralMap<Int, Int>.new(Loads { grow_above: 7 })
   for n in 1..=1 << 16 {
     moved = map.steps.keys_moved
     map.put(n, n)
+    crowded.put(n, n)
     expect map.steps.keys_moved - moved <= 21
     if n >= 1 << 14 and n % 2048 == 0 {
-      probes = map.probes()
-      expect 1.025 < probes.hit < 1.045 and 1.065 < probes.miss < 1.09 and probes.worst <= 3
+      expect map.probes() is Probes { hit, miss, worst }
+        and hit < 1.002
+        and miss < 1.006
+        and worst <= 2
+      probes = crowded.probes()
+      expect 1.02 < probes.hit < 1.035 and 1.08 < probes.miss < 1.105 and probes.worst <= 3
     }
   }
 }
@@ -229,5 +235,5 @@ test "removing keys gives their memory back" {
   expect map.memory().bytes(16) < full / 5
   map.retain((_, edit _) => false)
   expect map.memory()
-    == Memory { pages: 3, overflow_blocks: 0, bucket_bytes: 512, entry_capacity: 4 }
+    == Memory { pages: 3, overflow_blocks: 0, bucket_bytes: 528, entry_capacity: 4 }
 }

@@ -7,10 +7,11 @@ fn check(holds: Bool, rule: Str) {
   if not holds { fail Broken { rule } }
 }
 
-fn check_probes(map: SpiralMap<Int, Int>, margin: F64) {
+// `hit` and `miss` are what random hashes would give.
+fn check_probes(map: SpiralMap<Int, Int>, hit: F64, miss: F64, margin: F64) {
   probes = map.probes()
   check(
-    (probes.hit - 1.030).abs() < margin and (probes.miss - 1.077).abs() < margin,
+    (probes.hit - hit).abs() < margin and (probes.miss - miss).abs() < margin,
     "probes are level",
   )
 }
@@ -22,7 +23,7 @@ fn grow_and_shrink(count: Int) {
     map.put(key, -key)
     check(map.steps.grown <= before.grown + 1, "an insert takes at most one step")
     check(map.steps.keys_moved <= before.keys_moved + 28, "a step moves few keys")
-    if map.size % 250_000 == 0 { check_probes(map, 0.005) }
+    if map.size % 250_000 == 0 { check_probes(map, 1.001, 1.003, 0.001) }
   }
 
   check(map.memory().bytes(16) < 34 * count, "a key takes under 34 bytes")
@@ -38,12 +39,13 @@ fn grow_and_shrink(count: Int) {
   check(map.bucket_count() == 1 and map.memory().bytes(16) < 1000, "an emptied map is small")
 }
 
-// A weak hash would bunch up keys that differ only in some of their bits.
+// A weak hash would bunch up keys that differ only in some of their bits. That shows best in
+// a crowded table.
 fn try_strides() {
   for shift in 0..=44 {
-    var map = SpiralMap<Int, Int>.new()
+    var map = SpiralMap<Int, Int>.new(spiral.Loads { grow_above: 7 })
     for n in 0..100_000 { map.put(n << shift, n) }
-    check_probes(map, 0.01)
+    check_probes(map, 1.026, 1.094, 0.01)
   }
 }
 

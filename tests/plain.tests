@@ -50,7 +50,7 @@ fn PlainMap.chains(self) -> List<List<Int>> {
   }
 
   sizes.map(size => {
-    var chain = List.filled(max(size - 1, 0) / 7, 7)
+    var chain = List.filled(max(size - 1, 0) / 11, 11)
     chain.insert(min(chain.size, 1), size - chain.sum())
     chain
   })

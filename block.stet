@@ -1,0 +1,141 @@
+// A block is one cache line of a bucket. It has up to 11 cells, each of which leads from a key's
+// position to the number of its entry.
+//
+// A cell takes 5 bytes, and still has all of the position that any table could use. So a step moves
+// a key without reading or hashing it. That fits because a bucket's number gives the position's
+// high bits, and each time a table doubles, it gives one more and an entry's number needs one more.
+// In a bucket of level L:
+//
+//     position:  | L bits that choose the bucket | 23 - L middle bits | 8 bits of tag | 1 unused |
+//     word:      | 23 - L middle bits | 9 + L bits of entry |
+//
+// From level 23 on, there are no middle bits.
+
+import ./address { Position }
+
+pub const block_cells = 11
+pub const block_bytes = 64
+
+// How many of a position's bits choose a bucket. That's all of its number but the leading 1.
+pub type Level = Int where 0 <= it <= 32
+
+pub type Lane = Int where 0 <= it < block_cells
+
+const all_lanes = (1 << block_cells) - 1
+
+// Names an overflow block by its index plus one, so that 0 can end a chain.
+pub type Link = u32
+
+pub const no_link: Link = 0
+
+pub type Cell { tag: u8, word: u32 }
+
+// The bits of a word that hold its entry.
+pub inline fn entry_mask(level: Level) -> u32 { u32.wrap((512 << level) - 1) }
+
+inline fn tag_of(position: Position) -> u8 { u8.wrap(position >> 1) }
+
+// The entry has to fit in the level's entry_mask.
+pub inline fn Cell.new(position: Position, level: Level, entry: u32) -> Cell {
+  Cell { tag: tag_of(position), word: u32.wrap(u64(position & ~511) << level) | entry }
+}
+
+pub inline fn Cell.entry(self, mask: u32) -> u32 { @word & mask }
+
+// Returns the position of a cell that's in this bucket, with 0 for its unused bit.
+pub inline fn Cell.position(self, bucket: address.Bucket) -> Position {
+  level = bucket.bit_width() - 1
+  u32.wrap(bucket << (32 - level)) | ((@word >> level) & ~511) | (u32(@tag) << 1)
+}
+
+// `head` has the tags and then the lanes in use, and `body` has the words and then the link. The
+// compiler only makes vector instructions of loops over a whole multiple of 16 bytes.
+pub type Block { head: [u8; 16], body: [u32; block_cells + 1] }
+
+const used_at = 12
+
+pub inline fn Block.new() -> Block { Block { head: [0; 16], body: [0; block_cells + 1] } }
+
+pub inline fn Block.next(self) -> edit Link { @body[block_cells] }
+
+inline fn Block.used(self) -> u32 { @head.load_le16(used_at) }
+
+inline fn Block.set_used(edit self, lanes: u32) { @head.store_le16(used_at, u16.wrap(lanes)) }
+
+pub inline fn Block.size(self) -> Size { @used().count_ones() }
+
+pub inline fn Block.is_full(self) -> Bool { @used() == all_lanes }
+
+pub inline fn Block.cell(self, lane: Lane) -> Cell { Cell { tag: @head[lane], word: @body[lane] } }
+
+pub inline fn Block.set(edit self, lane: Lane, cell: Cell) {
+  @head[lane] = cell.tag
+  @body[lane] = cell.word
+}
+
+// Puts a cell in a free lane, and returns which. The block mustn't be full.
+pub inline fn Block.add(edit self, cell: Cell) -> ignorable Lane {
+  used = @used()
+  lane: Lane = (~used).trailing_zeros()
+  @set(lane, cell)
+  @set_used(used | (used + 1))
+  lane
+}
+
+pub inline fn Block.remove(edit self, lane: Lane) { @set_used(@used() & ~(u32(1) << lane)) }
+
+// Takes out any one cell. The block mustn't be empty.
+pub inline fn Block.pop(edit self) -> Cell {
+  lane = @used().trailing_zeros()
+  @remove(lane)
+  @cell(lane)
+}
+
+pub inline fn Block.renumber(edit self, lane: Lane, from: u32, to: u32) { @body[lane] ^= from ^ to }
+
+// Returns the lanes whose cells may have this position. About 1 in 256 of the others is among them.
+pub inline fn Block.candidates(self, position: Position) -> u32 {
+  tag = tag_of(position)
+  @used() & lanes_where(16, lane => @head[lane] == tag)
+}
+
+inline fn lanes_where(count: Size, holds: fn(Int) -> Bool) -> u32 {
+  var lanes: u32 = 0
+  for lane in 0..count {
+    lanes |= if holds(lane) { u32(1) << lane } else { 0 }
+  }
+
+  lanes
+}
+
+// Divides a block that has no link between two buckets of the next level. It keeps the even one's
+// cells, and returns the odd one's. No cell changes its lane, so this needs no loop over them.
+pub inline fn Block.split(edit self, level: Level) -> Block {
+  odd_lanes = if level < 23 {
+    lanes_where(block_cells + 1, lane => i32.wrap(@body[lane]) < 0)
+  } else {
+    lanes_where(block_cells, lane => (@head[lane] >> (30 - level)) & 1 == 1)
+  }
+
+  mask = entry_mask(level)
+  for lane in 0..block_cells + 1 {
+    @body[lane] = (@body[lane] & mask) | ((@body[lane] & ~mask) <<% 1)
+  }
+
+  used = @used()
+  var odd = copy self
+  odd.set_used(used & odd_lanes)
+  @set_used(used & ~odd_lanes)
+  odd
+}
+
+// Rewrites an even bucket's cells for the bucket that it came from, which has this level.
+pub inline fn Block.unsplit(edit self, level: Level) {
+  mask = entry_mask(level + 1)
+  next = @next()
+  for lane in 0..block_cells + 1 {
+    @body[lane] = (@body[lane] & mask) | ((@body[lane] & ~mask) >> 1)
+  }
+
+  @next() = next
+}

@@ -1,0 +1,33 @@
+// The spiral's mapping for one number of buckets, with all that doesn't depend on the key worked
+// out beforehand.
+
+import ./address { BucketCount, Position }
+import ./block { Level }
+
+pub type Turn {
+  pub readonly count: BucketCount,
+  // How many of a position's bits are left over after they've chosen the bucket that retires next.
+  spare_bits: Int where 1 <= it <= 32,
+  // Positions below this are in the newer buckets, which use one more bit.
+  boundary: Position,
+  // No table has so many keys that an entry's number needs more bits than these.
+  pub readonly entry_mask: u32,
+}
+
+// Where a position belongs. A step makes it stale.
+pub data Home { position: Position, slot: Size, level: Level }
+
+pub inline fn Turn.new(count: BucketCount) -> Turn {
+  level = count.bit_width() - 1
+  boundary = u32.wrap(count << (32 - level))
+  Turn { count, spare_bits: 32 - level, boundary, entry_mask: block.entry_mask(level) }
+}
+
+// The level of the bucket that retires next.
+pub inline fn Turn.level(self) -> Level { 32 - @spare_bits }
+
+pub inline fn Turn.home(self, position: Position) -> Home {
+  spare_bits = @spare_bits - Int(position < @boundary)
+  bucket = (Int(position) | (1 << 32)) >> spare_bits
+  Home { position, slot: (bucket >> bucket.trailing_zeros()) >> 1, level: 32 - spare_bits }
+}
