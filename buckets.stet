@@ -4,6 +4,7 @@
 // block is empty, and the newest comes first in its chain. All of a chain's other blocks are full,
 // including the one in the slot.
 
+import hint
 import ./address { Bucket, BucketCount, Position, slot_of }
 import ./block { Block, Cell, Lane, Link, block_bytes, entry_mask, no_link }
 import ./pages { Pages }
@@ -37,6 +38,22 @@ fn Buckets.block(self, slot: Size, link: Link) -> edit Block {
   if link == no_link { @slots.at(slot) } else { @linked(link) }
 }
 
+// Returns the first cell in the slot's own block that may have this position. If the key is in the
+// table, this is its cell 99 times in 100.
+pub inline fn Buckets.guess(self, home: Home) -> Found? {
+  block = @slots.at(home.slot)
+  lanes = block.candidates(home.position)
+  if lanes == 0 { return none }
+  lane = lanes.trailing_zeros()
+  Found { slot: home.slot, link: no_link, lane, entry: block.cell(lane).entry(@turn.entry_mask) }
+}
+
+// Returns true only if no cell has this position, and 98 times in 100 if none does.
+pub inline fn Buckets.rules_out(self, home: Home) -> Bool {
+  block = @slots.at(home.slot)
+  block.candidates(home.position) == 0 and block.next() == no_link
+}
+
 // Finds the cell that may have this position, and has an entry that `is_wanted` accepts.
 pub inline fn Buckets.find(self, home: Home, is_wanted: fn(u32) -> Bool) -> Found? {
   var link = no_link
@@ -60,7 +77,12 @@ pub inline fn Buckets.add(edit self, home: Home, entry: u32) {
 
   cell = Cell.new(home.position, home.level, entry)
   edit block = @slots.at(home.slot)
-  if block.is_full() { @add_to_overflow(home.slot, cell) } else { block.add(cell) }
+  if block.is_full() {
+    hint.cold_path()
+    @add_to_overflow(home.slot, cell)
+  } else {
+    block.add(cell)
+  }
 }
 
 fn Buckets.add_to_overflow(edit self, slot: Size, cell: Cell) {
@@ -75,14 +97,35 @@ fn Buckets.add_to_overflow(edit self, slot: Size, cell: Cell) {
   @linked(@slots.at(slot).next()).add(cell)
 }
 
-// Makes a cell refer to another entry.
-pub inline fn Buckets.renumber(edit self, found: Found, entry: u32) {
-  @block(found.slot, found.link).renumber(found.lane, found.entry, entry)
+// Makes the cell that has this position refer to another entry.
+pub inline fn Buckets.renumber(edit self, position: Position, from: u32, to: u32) {
+  if @guess(@home(position)) is some(found) and found.entry == from {
+    @slots.at(found.slot).renumber(found.lane, from, to)
+  } else {
+    hint.cold_path()
+    @search_and_renumber(position, from, to)
+  }
+}
+
+fn Buckets.search_and_renumber(edit self, position: Position, from: u32, to: u32) {
+  hint.no_inline()
+  found = @find_entry(position, from)
+  @block(found.slot, found.link).renumber(found.lane, from, to)
+}
+
+// Finds the cell of an entry that's in the table.
+pub inline fn Buckets.find_entry(self, position: Position, entry: u32) -> Found {
+  @find(@home(position), each => each == entry) else panic("a key's hash has changed")
 }
 
 pub inline fn Buckets.remove(edit self, found: Found) {
   edit block = @slots.at(found.slot)
-  if block.next() == no_link { block.remove(found.lane) } else { @remove_from_chain(found) }
+  if block.next() == no_link {
+    block.remove(found.lane)
+  } else {
+    hint.cold_path()
+    @remove_from_chain(found)
+  }
 }
 
 // Removes a cell, and fills its lane from the one block of its chain that needn't be full.

@@ -47,6 +47,7 @@ fn find_cell(buckets: Buckets, cell: Item) -> Found? {
 fn expect_holds_just(buckets: Buckets, cells: [Item]) {
   expect checked_contents(buckets).flatten().sorted() == cells.map(cell => cell.entry).sorted()
   expect cells.all(cell => find_cell(buckets, cell)?.entry == cell.entry)
+  expect not cells.any(cell => buckets.rules_out(buckets.home(cell.position)))
 }
 
 // A burst adds cells that either share one position or are scattered, so that chains get long.
@@ -83,7 +84,7 @@ test "every cell stays findable after each step" (steps: Steps) {
       }
       :renumber(pick) => if not cells.is_empty() and entry < max_entries {
         edit cell = cells[Int(pick) % cells.size]
-        buckets.renumber(try find_cell(buckets, cell), entry)
+        buckets.renumber(cell.position, cell.entry, entry)
         cell.entry = entry
         entry += 1
       }
@@ -136,4 +137,5 @@ test "a shrinking step undoes a growth step" {
 test "an empty lane isn't mistaken for entry 0 at position 0" {
   buckets = Buckets.new()
   expect buckets.find(buckets.home(0), _ => true) is none
+  expect buckets.guess(buckets.home(0)) is none and buckets.rules_out(buckets.home(0))
 }

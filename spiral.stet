@@ -7,7 +7,8 @@
 
 pub module
 
-import ./address { position_of }
+import hint
+import ./address { Position, position_of }
 import ./buckets { Buckets, Found }
 import ./hashing
 import ./loads
@@ -69,48 +70,51 @@ pub fn SpiralMap.is_empty(self) -> Bool { @size == 0 }
 
 pub fn SpiralMap.bucket_count(self) -> Size { @buckets.count() }
 
-pub fn SpiralMap.has(self, key: K.View) -> Bool { @find(key, @home(key)) is not none }
+pub inline fn SpiralMap.has(self, key: K.View) -> Bool {
+  home = @home(key)
+  @guess(key, home) is not none or @search(key, home) is not none
+}
 
 // Returns the value itself and not a copy, so "if edit map.get(key) is some(value)" can change it.
-pub fn SpiralMap.get(self, key: K.View) -> edit V? {
-  found = try @find(key, @home(key))
-  @entries.at(found.entry).value
+pub inline fn SpiralMap.get(self, key: K.View) -> edit V? {
+  home = @home(key)
+  if @guess(key, home) is some(found) { return @entries.at(found.entry).value }
+  @entries.at((try @search(key, home)).entry).value
 }
 
 // Stores a value, and returns the one that it replaced.
 pub inline fn SpiralMap.put(edit self, take key: K, take value: V) -> ignorable V? {
   home = @home(key)
-  if @find_key(key, home) is some(found) {
-    return replace(edit @entries.at(found.entry).value, value)
-  }
-
+  if @find_key(key, home) is some(index) { return replace(edit @entries.at(index).value, value) }
   _ = @add(home, Entry { key, value })
   none
 }
 
 // Returns the key's value, which is first set to `value` if the key is new. So
 // "map.get_or_insert(word, 0) += 1" counts a word.
-pub fn SpiralMap.get_or_insert(edit self, key: K.View, take value: V) -> edit V {
+pub inline fn SpiralMap.get_or_insert(edit self, key: K.View, take value: V) -> edit V {
   home = @home(key)
-  index = @find(key, home)?.entry else @add(home, Entry { key: K.from_view(key), value })
+  if @guess(key, home) is some(found) { return @entries.at(found.entry).value }
+  index = @search(key, home)?.entry else @add(home, Entry { key: K.from_view(key), value })
   @entries.at(index).value
 }
 
 // Like get_or_insert, but only makes the value if it's needed. If that fails, nothing changes.
-pub fn SpiralMap.get_or_insert_by<K, V, E>(
+pub inline fn SpiralMap.get_or_insert_by<K, V, E>(
   edit self,
   key: K.View,
   make: fn() -> V fails E,
 ) -> edit V fails E {
   home = @home(key)
-  index = @find(key, home)?.entry else @add(home, Entry { key: K.from_view(key), value: make() })
+  if @guess(key, home) is some(found) { return @entries.at(found.entry).value }
+  index = @search(key, home)?.entry else @add(home, Entry { key: K.from_view(key), value: make() })
   @entries.at(index).value
 }
 
 // Removes a key, and returns its value. The last entry takes its place in the order.
 pub inline fn SpiralMap.remove(edit self, key: K.View) -> ignorable V? {
-  found = try @find(key, @home(key))
-  @remove_found(found)
+  home = @home(key)
+  @remove_found(try (@guess(key, home) else @search(key, home)))
 }
 
 // Calls `keep` once for each entry, and removes those for which it returns false. It may edit the
@@ -119,7 +123,9 @@ pub fn SpiralMap.retain<K, V, E>(edit self, keep: fn(K, edit V) -> Bool fails E)
   // Going backward, the entry that fills a gap is one that has already been kept.
   for index in reverse 0..@size {
     edit entry = @entries.at(index)
-    if not keep(entry.key, edit entry.value) { _ = @remove_found(@find_entry(index)) }
+    if not keep(entry.key, edit entry.value) {
+      _ = @remove_found(@buckets.find_entry(@position(@entries.at(index).key), u32(index)))
+    }
   }
 }
 
@@ -166,25 +172,46 @@ SpiralMap<K, V: Equal> is Equal {
 }
 
 fn SpiralMap.has_entry<K, V: Equal>(self, key: K, value: V) -> Bool {
-  @find_key(key, @home(key)) is some(found) and @entries.at(found.entry).value == value
+  @find_key(key, @home(key)) is some(index) and @entries.at(index).value == value
 }
 
-inline fn SpiralMap.home(self, key: any Hash) -> Home {
-  @buckets.home(position_of(key.hash(@seed)))
+inline fn SpiralMap.position(self, key: any Hash) -> Position { position_of(key.hash(@seed)) }
+
+inline fn SpiralMap.home(self, key: any Hash) -> Home { @buckets.home(@position(key)) }
+
+// A lookup in a large table mostly waits for memory, and the fewer instructions it has, the more
+// lookups the processor overlaps. So each call tries `guess` and then `search`, which settle nearly
+// every lookup between them without a loop or a call.
+inline fn SpiralMap.guess(self, key: K.View, home: Home) -> Found? {
+  found = try @buckets.guess(home)
+  if @entries.at(found.entry).key.matches(key) { found } else { none }
 }
 
-inline fn SpiralMap.find(self, key: K.View, home: Home) -> Found? {
-  @buckets.find(home, entry => @entries.at(entry).key.matches(key))
+inline fn SpiralMap.search(self, key: K.View, home: Home) -> Found? {
+  if @buckets.rules_out(home) { return none }
+  hint.cold_path()
+  @search_bucket(key, home.position)
 }
 
-inline fn SpiralMap.find_key(self, key: K, home: Home) -> Found? {
-  @buckets.find(home, entry => @entries.at(entry).key == key)
+fn SpiralMap.search_bucket(self, key: K.View, position: Position) -> Found? {
+  hint.no_inline()
+  @buckets.find(@buckets.home(position), entry => @entries.at(entry).key.matches(key))
 }
 
-// Finds the cell that refers to an entry.
-inline fn SpiralMap.find_entry(self, index: Size) -> Found {
-  home = @home(@entries.at(index).key)
-  @buckets.find(home, entry => entry == index) else panic("a key's hash has changed")
+// The same, for a key that isn't a view. It returns the entry's index.
+inline fn SpiralMap.find_key(self, key: K, home: Home) -> u32? {
+  if @buckets.rules_out(home) { return none }
+  if @buckets.guess(home) is some(found) and @entries.at(found.entry).key == key {
+    return found.entry
+  }
+
+  hint.cold_path()
+  @search_bucket_for_key(key, home.position)
+}
+
+fn SpiralMap.search_bucket_for_key(self, key: K, position: Position) -> u32? {
+  hint.no_inline()
+  @buckets.find(@buckets.home(position), entry => @entries.at(entry).key == key)?.entry
 }
 
 // Adds an entry whose key is new, and returns its index.
@@ -204,8 +231,12 @@ inline fn SpiralMap.add(edit self, home: Home, take entry: Entry<K, V>) -> u32 {
 inline fn SpiralMap.remove_found(edit self, found: Found) -> V {
   @buckets.remove(found)
   @size -= 1
-  if found.entry != @size { @buckets.renumber(@find_entry(@size), found.entry) }
-  removed = @entries.swap_remove(found.entry)
+  var removed = @entries.pop()
+  if found.entry != @size {
+    @buckets.renumber(@position(removed.key), u32(@size), found.entry)
+    swap(edit removed, edit @entries.at(found.entry))
+  }
+
   if @loads.should_shrink(@size, @buckets.count()) {
     @steps.keys_moved += @buckets.shrink()
     @steps.shrunk += 1
