@@ -35,6 +35,13 @@ pub inline fn position_of(hash: u64) -> Position {
   u32((hash - bend.mul_high(weight)) >> 32)
 }
 
+// The same curve with fewer instructions, for SpiralMap. It rounds differently, so about one hash
+// in 2^32 gets a position that's 1 away from position_of's.
+internal fn quick_position_of(hash: u64) -> Position {
+  inner = (base_weight - added_weight) + hash.mul_high(added_weight)
+  u32(hash.mul_high((~base_weight + 1) + hash.mul_high(inner)) >> 32)
+}
+
 // Returns the bucket that holds a position, in a table of `count` buckets. Written in binary, it's
 // a 1 followed by just enough of the position's bits to make a number that's in use.
 pub inline fn bucket_of(position: Position, count: BucketCount) -> Bucket {

@@ -38,3 +38,9 @@ test "each bucket's share is within 1% of the ideal, so the next to retire has t
     expect hits[bucket] <= hits[count]
   }
 }
+
+test "the quick curve is within 1 of the exact one" (n: u64) {
+  for hash in [n, splitmix.mix(n), ~n] {
+    expect (Int(quick_position_of(hash)) - Int(position_of(hash))).abs() <= 1
+  }
+}

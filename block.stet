@@ -48,19 +48,22 @@ pub inline fn Cell.position(self, bucket: address.Bucket) -> Position {
   u32.wrap(bucket << (32 - level)) | ((@word >> level) & ~511) | (u32(@tag) << 1)
 }
 
-// `head` has the tags and then the lanes in use, and `body` has the words and then the link. The
-// compiler only makes vector instructions of loops over a whole multiple of 16 bytes.
+// `head` has the tags and then the link, and `body` has the words and then a bit for each lane
+// that's in use. The compiler makes the best vector code from loops over whole arrays of these
+// sizes.
 pub type Block { head: [u8; 16], body: [u32; block_cells + 1] }
 
-const used_at = 12
+const link_at = 12
 
 pub inline fn Block.new() -> Block { Block { head: [0; 16], body: [0; block_cells + 1] } }
 
-pub inline fn Block.next(self) -> edit Link { @body[block_cells] }
+pub inline fn Block.next(self) -> Link { @head.load_le32(link_at) }
 
-inline fn Block.used(self) -> u32 { @head.load_le16(used_at) }
+pub inline fn Block.set_next(edit self, link: Link) { @head.store_le32(link_at, link) }
 
-inline fn Block.set_used(edit self, lanes: u32) { @head.store_le16(used_at, u16.wrap(lanes)) }
+inline fn Block.used(self) -> u32 { @body[block_cells] }
+
+inline fn Block.set_used(edit self, lanes: u32) { @body[block_cells] = lanes }
 
 pub inline fn Block.size(self) -> Size { @used().count_ones() }
 
@@ -118,11 +121,11 @@ pub inline fn Block.split(edit self, level: Level) -> Block {
   }
 
   mask = entry_mask(level)
+  used = @used()
   for lane in 0..block_cells + 1 {
     @body[lane] = (@body[lane] & mask) | ((@body[lane] & ~mask) <<% 1)
   }
 
-  used = @used()
   var odd = copy self
   odd.set_used(used & odd_lanes)
   @set_used(used & ~odd_lanes)
@@ -132,10 +135,10 @@ pub inline fn Block.split(edit self, level: Level) -> Block {
 // Rewrites an even bucket's cells for the bucket that it came from, which has this level.
 pub inline fn Block.unsplit(edit self, level: Level) {
   mask = entry_mask(level + 1)
-  next = @next()
+  used = @used()
   for lane in 0..block_cells + 1 {
     @body[lane] = (@body[lane] & mask) | ((@body[lane] & ~mask) >> 1)
   }
 
-  @next() = next
+  @set_used(used)
 }

@@ -29,7 +29,7 @@ test "a split writes each cell as its new bucket would, and can be undone" (seed
     }
 
     expect cells_of(block.split(level)) == halves[1] and cells_of(block) == halves[0]
-    block.next() = 0xffff_ffff
+    block.set_next(0xffff_ffff)
     block.unsplit(level)
     expect cells_of(block) == restored and block.next() == 0xffff_ffff
   }

@@ -89,9 +89,9 @@ fn Buckets.add_to_overflow(edit self, slot: Size, cell: Cell) {
   next = @slots.at(slot).next()
   if next == no_link or @linked(next).is_full() {
     var block = Block.new()
-    block.next() = next
+    block.set_next(next)
     @overflow.push(Overflow { block, owner: u32(slot) })
-    @slots.at(slot).next() = Link(@overflow.size)
+    @slots.at(slot).set_next(Link(@overflow.size))
   }
 
   @linked(@slots.at(slot).next()).add(cell)
@@ -202,12 +202,12 @@ fn Buckets.release_overflow(edit self, slot: Size) -> Block {
   gap = @slots.at(slot).next()
   last = Link(@overflow.size)
   released = @overflow.swap_remove(gap - 1).block
-  @slots.at(slot).next() = released.next()
+  @slots.at(slot).set_next(released.next())
   if gap != last {
     owner = @overflow.at(gap - 1).owner
     var before = no_link
     while @block(owner, before).next() != last { before = @block(owner, before).next() }
-    @block(owner, before).next() = gap
+    @block(owner, before).set_next(gap)
   }
 
   released

@@ -8,7 +8,7 @@
 pub module
 
 import hint
-import ./address { Position, position_of }
+import ./address { Position, quick_position_of }
 import ./buckets { Buckets, Found }
 import ./hashing
 import ./loads
@@ -175,7 +175,7 @@ fn SpiralMap.has_entry<K, V: Equal>(self, key: K, value: V) -> Bool {
   @find_key(key, @home(key)) is some(index) and @entries.at(index).value == value
 }
 
-inline fn SpiralMap.position(self, key: any Hash) -> Position { position_of(key.hash(@seed)) }
+inline fn SpiralMap.position(self, key: any Hash) -> Position { quick_position_of(key.hash(@seed)) }
 
 inline fn SpiralMap.home(self, key: any Hash) -> Home { @buckets.home(@position(key)) }
 

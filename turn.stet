@@ -26,7 +26,8 @@ pub inline fn Turn.new(count: BucketCount) -> Turn {
 // The level of the bucket that retires next.
 pub inline fn Turn.level(self) -> Level { 32 - @spare_bits }
 
-pub inline fn Turn.home(self, position: Position) -> Home {
+// This isn't marked `inline`, so that its guards are proved once and not again in each caller.
+pub fn Turn.home(self, position: Position) -> Home {
   spare_bits = @spare_bits - Int(position < @boundary)
   bucket = (Int(position) | (1 << 32)) >> spare_bits
   Home { position, slot: (bucket >> bucket.trailing_zeros()) >> 1, level: 32 - spare_bits }
