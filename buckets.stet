@@ -19,6 +19,9 @@ const overflow_bytes = block_bytes + 4
 // in the slot's own block.
 pub type Found { slot: Size, link: Link, lane: Lane, pub readonly entry: u32 }
 
+// A lane of a slot's own block. Its cell stays there until it's removed or the table takes a step.
+pub type Spot { slot: Size, lane: Lane }
+
 // Every entry's number has to fit in the turn's entry_mask, even after a shrinking step.
 pub type Buckets { slots: Pages<Block>, overflow: Pages<Overflow>, turn: Turn }
 
@@ -72,7 +75,8 @@ pub inline fn Buckets.find(self, home: Home, is_wanted: fn(u32) -> Bool) -> Foun
   }
 }
 
-pub inline fn Buckets.add(edit self, home: Home, entry: u32) {
+// Returns where the cell went, unless that's an overflow block.
+pub inline fn Buckets.add(edit self, home: Home, entry: u32) -> ignorable Spot? {
   require entry <= @turn.entry_mask
 
   cell = Cell.new(home.position, home.level, entry)
@@ -80,8 +84,9 @@ pub inline fn Buckets.add(edit self, home: Home, entry: u32) {
   if block.is_full() {
     hint.cold_path()
     @add_to_overflow(home.slot, cell)
+    none
   } else {
-    block.add(cell)
+    Spot { slot: home.slot, lane: block.add(cell) }
   }
 }
 
@@ -97,10 +102,15 @@ fn Buckets.add_to_overflow(edit self, slot: Size, cell: Cell) {
   @linked(@slots.at(slot).next()).add(cell)
 }
 
+// Makes a cell refer to another entry.
+pub inline fn Buckets.renumber_at(edit self, spot: Spot, from: u32, to: u32) {
+  @slots.at(spot.slot).renumber(spot.lane, from, to)
+}
+
 // Makes the cell that has this position refer to another entry.
 pub inline fn Buckets.renumber(edit self, position: Position, from: u32, to: u32) {
   if @guess(@home(position)) is some(found) and found.entry == from {
-    @slots.at(found.slot).renumber(found.lane, from, to)
+    @renumber_at(Spot { slot: found.slot, lane: found.lane }, from, to)
   } else {
     hint.cold_path()
     @search_and_renumber(position, from, to)
@@ -118,7 +128,8 @@ pub inline fn Buckets.find_entry(self, position: Position, entry: u32) -> Found 
   @find(@home(position), each => each == entry) else panic("a key's hash has changed")
 }
 
-pub inline fn Buckets.remove(edit self, found: Found) {
+// Removes a cell, and returns its entry.
+pub inline fn Buckets.remove(edit self, found: Found) -> ignorable u32 {
   edit block = @slots.at(found.slot)
   if block.next() == no_link {
     block.remove(found.lane)
@@ -126,6 +137,8 @@ pub inline fn Buckets.remove(edit self, found: Found) {
     hint.cold_path()
     @remove_from_chain(found)
   }
+
+  found.entry
 }
 
 // Removes a cell, and fills its lane from the one block of its chain that needn't be full.

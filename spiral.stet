@@ -9,7 +9,7 @@ pub module
 
 import hint
 import ./address { Position, quick_position_of }
-import ./buckets { Buckets, Found }
+import ./buckets { Buckets, Found, Spot }
 import ./hashing
 import ./loads
 import ./pages { Pages }
@@ -57,6 +57,9 @@ pub type SpiralMap<K: MapKey, V: Owned> {
   buckets: Buckets,
   loads: Loads,
   seed: u64,
+  // Where the last entry's cell is, if nothing has changed since it was added. That saves a removal
+  // the search for it.
+  last_cell: Spot? = none,
   pub readonly size: Size = 0,
   pub readonly steps: Steps = Steps {},
 }
@@ -114,7 +117,15 @@ pub inline fn SpiralMap.get_or_insert_by<K, V, E>(
 // Removes a key, and returns its value. The last entry takes its place in the order.
 pub inline fn SpiralMap.remove(edit self, key: K.View) -> ignorable V? {
   home = @home(key)
-  @remove_found(try (@guess(key, home) else @search(key, home)))
+
+  // Each branch has its own removal, so that the first needn't find the block again.
+  index = if @guess(key, home) is some(found) {
+    @buckets.remove(found)
+  } else {
+    @buckets.remove(try @search(key, home))
+  }
+
+  @remove_entry(index)
 }
 
 // Calls `keep` once for each entry, and removes those for which it returns false. It may edit the
@@ -124,7 +135,8 @@ pub fn SpiralMap.retain<K, V, E>(edit self, keep: fn(K, edit V) -> Bool fails E)
   for index in reverse 0..@size {
     edit entry = @entries.at(index)
     if not keep(entry.key, edit entry.value) {
-      _ = @remove_found(@buckets.find_entry(@position(@entries.at(index).key), u32(index)))
+      found = @buckets.find_entry(@position(@entries.at(index).key), u32(index))
+      _ = @remove_entry(@buckets.remove(found))
     }
   }
 }
@@ -218,9 +230,10 @@ fn SpiralMap.search_bucket_for_key(self, key: K, position: Position) -> u32? {
 inline fn SpiralMap.add(edit self, home: Home, take entry: Entry<K, V>) -> u32 {
   index = u32.of(@size) else panic("a SpiralMap holds at most 2^32 keys")
   @entries.push(entry)
-  @buckets.add(home, index)
-  @size += 1
+  @last_cell = @buckets.add(home, index)
+  @size = Int(index) + 1
   if @loads.should_grow(@size, @buckets.count()) {
+    @last_cell = none
     @steps.keys_moved += @buckets.grow()
     @steps.grown += 1
   }
@@ -228,15 +241,22 @@ inline fn SpiralMap.add(edit self, home: Home, take entry: Entry<K, V>) -> u32 {
   index
 }
 
-inline fn SpiralMap.remove_found(edit self, found: Found) -> V {
-  @buckets.remove(found)
-  @size -= 1
+// Removes an entry whose cell has been removed.
+inline fn SpiralMap.remove_entry(edit self, index: u32) -> V {
   var removed = @entries.pop()
-  if found.entry != @size {
-    @buckets.renumber(@position(removed.key), u32(@size), found.entry)
-    swap(edit removed, edit @entries.at(found.entry))
+  @size = @entries.size
+  last = u32(@size)
+  if index != last {
+    if @last_cell is some(spot) {
+      @buckets.renumber_at(spot, last, index)
+    } else {
+      @buckets.renumber(@position(removed.key), last, index)
+    }
+
+    swap(edit removed, edit @entries.at(index))
   }
 
+  @last_cell = none
   if @loads.should_shrink(@size, @buckets.count()) {
     @steps.keys_moved += @buckets.shrink()
     @steps.shrunk += 1
