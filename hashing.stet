@@ -5,6 +5,7 @@
 // type a line of its own that calls std's siphash.
 
 import type_parts { Array, Slice }
+import ./short_text { ShortText }
 
 pub trait Hash reads {
   // Mixes this value into `state`. Equal values must give the same result, and the result's high
@@ -19,12 +20,21 @@ pub trait MapKey: Hash + Key + Copy + Owned {
   type View: Hash
   matches(self, view: Self.View) -> Bool uses nothing
   from_view(view: Self.View) -> Self uses nothing
+
+  // The rest let a map compare a Text by a copy of it. Leave them out of a line of your own.
+  const has_short_copies: Bool = false
+  short_copy(self) -> ShortText? uses nothing { none }
+  short_copy_of_view(_view: Self.View) -> ShortText? uses nothing { none }
 }
 
 Text is MapKey {
   View = Str
   fn matches(self, view: Str) -> Bool { self == view }
   fn from_view(view: Str) -> Text { view }
+
+  has_short_copies = true
+  inline fn short_copy(self) -> ShortText? { ShortText.of(@bytes) }
+  inline fn short_copy_of_view(view: Str) -> ShortText? { ShortText.of(view.bytes) }
 }
 
 List<T: Hash + Key + Copy + Owned> is MapKey {

@@ -13,6 +13,7 @@ import ./buckets { Buckets, Found, Spot }
 import ./hashing
 import ./loads
 import ./pages { Pages }
+import ./short_text { ShortText, short_text_bytes, too_long }
 import ./turn { Home }
 
 pub trait Hash = hashing.Hash
@@ -32,11 +33,11 @@ pub data Steps {
 }
 
 pub data Memory {
-  // The pages that hold buckets, overflow blocks and entries.
+  // The pages that hold buckets, overflow blocks, entries and copies of Text keys.
   pages: Size,
   // How many overflow blocks are in use.
   overflow_blocks: Size,
-  // The bytes in the pages of buckets and overflow blocks, including their free room.
+  // The bytes in all of those pages but the entries', including their free room.
   bucket_bytes: Size,
   // How many entries their pages have room for.
   entry_capacity: Size,
@@ -54,6 +55,7 @@ type Entry<K, V> { key: K, value: V }
 // the gap. A step changes only the buckets, so it never moves or hashes a key.
 pub type SpiralMap<K: MapKey, V: Owned> {
   entries: Pages<Entry<K, V>>,
+  copies: Pages<ShortText>,  // One for each entry if the keys are Texts, and otherwise none.
   buckets: Buckets,
   loads: Loads,
   seed: u64,
@@ -66,7 +68,7 @@ pub type SpiralMap<K: MapKey, V: Owned> {
 
 // Maps with different seeds put the same keys in different buckets.
 pub fn SpiralMap.new(loads: Loads = Loads {}, seed: u64 = 0) -> SpiralMap<K, V> {
-  SpiralMap { entries: Pages.new(), buckets: Buckets.new(), loads, seed }
+  SpiralMap { entries: Pages.new(), copies: Pages.new(), buckets: Buckets.new(), loads, seed }
 }
 
 pub fn SpiralMap.is_empty(self) -> Bool { @size == 0 }
@@ -158,9 +160,9 @@ pub fn SpiralMap.probes(self) -> Probes { @buckets.probes() }
 
 pub fn SpiralMap.memory(self) -> Memory {
   Memory {
-    pages: @buckets.page_count() + @entries.page_count(),
+    pages: @buckets.page_count() + @entries.page_count() + @copies.page_count(),
     overflow_blocks: @buckets.overflow_blocks(),
-    bucket_bytes: @buckets.bytes(),
+    bucket_bytes: @buckets.bytes() + @copies.capacity * short_text_bytes,
     entry_capacity: @entries.capacity,
   }
 }
@@ -196,7 +198,13 @@ inline fn SpiralMap.home(self, key: any Hash) -> Home { @buckets.home(@position(
 // every lookup between them without a loop or a call.
 inline fn SpiralMap.guess(self, key: K.View, home: Home) -> Found? {
   found = try @buckets.guess(home)
-  if @entries.at(found.entry).key.matches(key) { found } else { none }
+  is_match = if K.short_copy_of_view(key) is some(short) {
+    @copies.at(found.entry).is_same_as(short)
+  } else {
+    @entries.at(found.entry).key.matches(key)
+  }
+
+  if is_match { found } else { none }
 }
 
 inline fn SpiralMap.search(self, key: K.View, home: Home) -> Found? {
@@ -213,8 +221,14 @@ fn SpiralMap.search_bucket(self, key: K.View, position: Position) -> Found? {
 // The same, for a key that isn't a view. It returns the entry's index.
 inline fn SpiralMap.find_key(self, key: K, home: Home) -> u32? {
   if @buckets.rules_out(home) { return none }
-  if @buckets.guess(home) is some(found) and @entries.at(found.entry).key == key {
-    return found.entry
+  if @buckets.guess(home) is some(found) {
+    is_match = if key.short_copy() is some(short) {
+      @copies.at(found.entry).is_same_as(short)
+    } else {
+      @entries.at(found.entry).key == key
+    }
+
+    if is_match { return found.entry }
   }
 
   hint.cold_path()
@@ -229,6 +243,7 @@ fn SpiralMap.search_bucket_for_key(self, key: K, position: Position) -> u32? {
 // Adds an entry whose key is new, and returns its index.
 inline fn SpiralMap.add(edit self, home: Home, take entry: Entry<K, V>) -> u32 {
   index = u32.of(@size) else panic("a SpiralMap holds at most 2^32 keys")
+  if K.has_short_copies { @copies.push(entry.key.short_copy() else too_long) }
   @entries.push(entry)
   @last_cell = @buckets.add(home, index)
   @size = Int(index) + 1
@@ -243,6 +258,7 @@ inline fn SpiralMap.add(edit self, home: Home, take entry: Entry<K, V>) -> u32 {
 
 // Removes an entry whose cell has been removed.
 inline fn SpiralMap.remove_entry(edit self, index: u32) -> V {
+  if K.has_short_copies { _ = @copies.swap_remove(index) }
   var removed = @entries.pop()
   @size = @entries.size
   last = u32(@size)

@@ -237,3 +237,28 @@ test "removing keys gives their memory back" {
   expect map.memory()
     == Memory { pages: 3, overflow_blocks: 0, bucket_bytes: 528, entry_capacity: 4 }
 }
+
+test "the copies of Text keys are counted as memory, and given back" {
+  var map = SpiralMap<Text, Int>.new()
+  for n in 0..8 { map.put("{n}", n) }
+  expect map.memory()
+    == Memory { pages: 3, overflow_blocks: 0, bucket_bytes: 4 * 64 + 8 * 32, entry_capacity: 8 }
+  map.retain((_, edit _) => false)
+  expect map.memory().bucket_bytes == 4 * 64 + 4 * 32
+}
+
+// This line gives only the members that it has to.
+data Word { text: Text }
+
+Word is MapKey {
+  View = Str
+  fn matches(self, view: Str) -> Bool { @text == view }
+  fn from_view(view: Str) -> Word { Word { text: view } }
+}
+
+test "a caller's own type can have a view" {
+  var map = SpiralMap<Word, Int>.new()
+  map.put(Word { text: "a" }, 1)
+  map.get_or_insert("a", 0) += 1
+  expect map.get("a") == 2 and map.remove("b") is none
+}
