@@ -35,6 +35,8 @@ pub fn Buckets.count(self) -> BucketCount { @turn.count }
 
 pub inline fn Buckets.home(self, position: Position) -> Home { @turn.home(position) }
 
+pub inline fn Buckets.prefetch(self, position: Position) { @slots.prefetch(@home(position).slot) }
+
 fn Buckets.linked(self, link: Link) -> edit Block { @overflow.at(link - 1).block }
 
 fn Buckets.block(self, slot: Size, link: Link) -> edit Block {

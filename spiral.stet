@@ -134,13 +134,20 @@ pub inline fn SpiralMap.remove(edit self, key: K.View) -> ignorable V? {
 // values. Like `remove`, this changes the order.
 pub fn SpiralMap.retain<K, V, E>(edit self, keep: fn(K, edit V) -> Bool fails E) fails E {
   // Going backward, the entry that fills a gap is one that has already been kept.
+  var batch = Batch {}
   for index in reverse 0..@size {
     edit entry = @entries.at(index)
-    if not keep(entry.key, edit entry.value) {
-      found = @buckets.find_entry(@position(@entries.at(index).key), u32(index))
-      _ = @remove_entry(@buckets.remove(found))
+    is_kept = keep(entry.key, edit entry.value) catch e {
+      @remove_batch(edit batch)
+      fail e
     }
+
+    batch.indexes[batch.size] = u32(index)
+    batch.size += Int(not is_kept)
+    if batch.size == batch_size { @remove_batch(edit batch) }
   }
+
+  @remove_batch(edit batch)
 }
 
 // Removes every key, and gives back all the memory that a new map wouldn't have.
@@ -279,4 +286,26 @@ inline fn SpiralMap.remove_entry(edit self, index: u32) -> V {
   }
 
   take removed.value
+}
+
+// Entries to remove, from last to first.
+type Batch { indexes: [u32; batch_size] = [0; batch_size], size: Size = 0 }
+
+const batch_size = 32
+
+// Asks for all the buckets that the removals will read before it makes any, so that the waits for
+// memory overlap.
+fn SpiralMap.remove_batch(edit self, edit batch: Batch) {
+  var positions = [Position(0); batch_size]
+  for n in 0..batch.size {
+    positions[n] = @position(@entries.at(batch.indexes[n]).key)
+    @buckets.prefetch(positions[n])
+    @buckets.prefetch(@position(@entries.at(@size - 1 - n).key))
+  }
+
+  for n in 0..batch.size {
+    _ = @remove_entry(@buckets.remove(@buckets.find_entry(positions[n], batch.indexes[n])))
+  }
+
+  batch.size = 0
 }

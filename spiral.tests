@@ -134,6 +134,14 @@ test "a retain that fails partway leaves a map that works" {
   expect map.size == 10 and List.filled_by(10, n => n).all(n => map.get(n) == n)
 }
 
+test "the removals before a failure stand, however many there are" {
+  removals = each(0, 1, batch_size - 1, batch_size, batch_size + 1, 3 * batch_size)
+  var map = SpiralMap<Int, Int>.new()
+  for n in 0..=removals { map.put(n, n) }
+  expect map.retain((key, edit _) => key == 0 and refuse() > 0) fails Refused {}
+  expect map.keys() == [0] and map.get(0) == 0
+}
+
 test "maps are equal when their entries are, and a copy is independent" {
   var a = SpiralMap<Int, Text>.new(), b = SpiralMap<Int, Text>.new(seed: 9)
   for n in 0..50 {
