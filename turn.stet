@@ -3,6 +3,7 @@
 
 import ./address { BucketCount, Position }
 import ./block { Level }
+import ./loads { Loads }
 
 pub type Turn {
   pub readonly count: BucketCount,
@@ -31,4 +32,22 @@ pub fn Turn.home(self, position: Position) -> Home {
   spare_bits = @spare_bits - Int(position < @boundary)
   bucket = (Int(position) | (1 << 32)) >> spare_bits
   Home { position, slot: (bucket >> bucket.trailing_zeros()) >> 1, level: 32 - spare_bits }
+}
+
+// So what address.stet proves of its mapping holds for the map's too.
+pub proof fn turns_follow_the_plain_mapping(position: Position, count: BucketCount) {
+  claim Turn.new(count).home(position).slot == address.slot_at(position, count)
+
+  spec turn = Turn.new(count)
+  spec path = (1 << 32) + Int(position)
+  prove (position < turn.boundary) == ((path >> turn.spare_bits) < count) by bits
+  prove (path >> (turn.spare_bits - Int(position < turn.boundary)))
+    == address.bucket_of(position, count)
+}
+
+// A table that's within its threshold has room in a cell for the next entry's number.
+pub proof fn entries_fit(loads: Loads, size: u32, count: BucketCount) {
+  require not loads.should_grow(size, count)
+
+  claim size <= Turn.new(count).entry_mask
 }
