@@ -49,7 +49,28 @@ fn try_strides() {
   }
 }
 
+// The words run from 26 to 36 bytes, so only some of them have copies.
+fn count_and_drop(count: Int) {
+  var counts = SpiralMap<Text, Int>.new()
+  for pass in 0..2 {
+    for n in 0..count {
+      if pass == 0 or n % 5 >= 2 { counts.get_or_insert(word_for(n), 0) += 1 }
+    }
+  }
+
+  counts.retain((_, edit seen) => seen > 1)
+  for n in 0..count {
+    check(
+      (counts.get(word_for(n)) else 0) == if n % 5 >= 2 { 2 } else { 0 },
+      "rare words are dropped",
+    )
+  }
+}
+
+fn word_for(n: Int) -> Text { "{n}".pad_start(26 + n % 11, '.') }
+
 fn main() {
   grow_and_shrink(3_000_000)
   try_strides()
+  count_and_drop(2_000_000)
 }
