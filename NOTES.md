@@ -1,8 +1,8 @@
 # Notes
 
 ## Open questions
-- SPEC.md gives no largest size. A bucket names its entries with 32 bits, so that it fits in 64
-  bytes, and so a map holds at most 2^32 entries. Adding another panics, as running out of memory
+- SPEC.md gives no largest size. A bucket names its entries with up to 32 bits, so that it fits in
+  64 bytes, and so a map holds at most 2^32 entries. Adding another panics, as running out of memory
   does. Is that enough?
 
 ## Rules that must always hold
@@ -18,10 +18,11 @@
 - A probe is the reading of one block of up to 11 keys, and not the comparing of one key.
 - The thresholds are whole numbers of keys per bucket, with 1 <= shrink_at < grow_above <= 255.
 - The package uses no ports, so the seed is 0 unless the caller gives one.
-- The buckets, the overflow blocks and the entries each keep up to a page and a half of free room, so
-  that going back and forth at a page's edge doesn't keep allocating. A first page starts with room
-  for 4 items, and doubles or halves.
+- The buckets, the overflow blocks, the entries and the copies of Text keys each keep up to a page
+  and a half of free room, so that going back and forth at a page's edge doesn't keep allocating. A
+  first page starts with room for 4 items, and doubles or halves.
 - `memory()` counts the room that the map asked for. In a copy of a map, the last page of each kind
-  may really have more or less.
+  may really have more or less. Its `pages` and `bucket_bytes` include the copies of Text keys.
 - `retain` visits the entries from last to first. If its closure fails, the removals so far stand.
+  It frees the entries that it removes up to 32 at a time, and all of them before it ends.
 - `clear` keeps the thresholds and the seed, and sets the counts of steps back to 0.
