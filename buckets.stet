@@ -4,7 +4,6 @@
 // block is empty, and the newest comes first in its chain. All of a chain's other blocks are full,
 // including the one in the slot.
 
-import hint
 import ./address { Bucket, BucketCount, Position, slot_of }
 import ./block { Block, Cell, Lane, Link, block_bytes, entry_mask, no_link }
 import ./pages { Pages }
@@ -84,7 +83,6 @@ pub inline fn Buckets.add(edit self, home: Home, entry: u32) -> ignorable Spot? 
   cell = Cell.new(home.position, home.level, entry)
   edit block = @slots.at(home.slot)
   if block.is_full() {
-    hint.cold_path()
     @add_to_overflow(home.slot, cell)
     none
   } else {
@@ -114,13 +112,11 @@ pub inline fn Buckets.renumber(edit self, position: Position, from: u32, to: u32
   if @guess(@home(position)) is some(found) and found.entry == from {
     @renumber_at(Spot { slot: found.slot, lane: found.lane }, from, to)
   } else {
-    hint.cold_path()
     @search_and_renumber(position, from, to)
   }
 }
 
 fn Buckets.search_and_renumber(edit self, position: Position, from: u32, to: u32) {
-  hint.no_inline()
   found = @find_entry(position, from)
   @block(found.slot, found.link).renumber(found.lane, from, to)
 }
@@ -133,12 +129,7 @@ pub inline fn Buckets.find_entry(self, position: Position, entry: u32) -> Found 
 // Removes a cell, and returns its entry.
 pub inline fn Buckets.remove(edit self, found: Found) -> ignorable u32 {
   edit block = @slots.at(found.slot)
-  if block.next() == no_link {
-    block.remove(found.lane)
-  } else {
-    hint.cold_path()
-    @remove_from_chain(found)
-  }
+  if block.next() == no_link { block.remove(found.lane) } else { @remove_from_chain(found) }
 
   found.entry
 }

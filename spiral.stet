@@ -7,7 +7,6 @@
 
 pub module
 
-import hint
 import ./address { Position, quick_position_of }
 import ./buckets { Buckets, Found, Spot }
 import ./hashing
@@ -216,12 +215,10 @@ inline fn SpiralMap.guess(self, key: K.View, home: Home) -> Found? {
 
 inline fn SpiralMap.search(self, key: K.View, home: Home) -> Found? {
   if @buckets.rules_out(home) { return none }
-  hint.cold_path()
   @search_bucket(key, home.position)
 }
 
 fn SpiralMap.search_bucket(self, key: K.View, position: Position) -> Found? {
-  hint.no_inline()
   @buckets.find(@buckets.home(position), entry => @entries.at(entry).key.matches(key))
 }
 
@@ -238,12 +235,10 @@ inline fn SpiralMap.find_key(self, key: K, home: Home) -> u32? {
     if is_match { return found.entry }
   }
 
-  hint.cold_path()
   @search_bucket_for_key(key, home.position)
 }
 
 fn SpiralMap.search_bucket_for_key(self, key: K, position: Position) -> u32? {
-  hint.no_inline()
   @buckets.find(@buckets.home(position), entry => @entries.at(entry).key == key)?.entry
 }
 

@@ -1,6 +1,5 @@
 // Times jobs that a caller might give a SpiralMap. Its arguments name the ones to run, which main
 // lists. The answers go to standard output, and the times to the log.
-import arrays
 import random
 import spiral { Loads, SpiralMap }
 import splitmix
@@ -46,7 +45,7 @@ fn churn_often(count: Size, rounds: Size, loads: Loads = Loads {}) {
   var rng = random.new(1), times = [0s; 4], sum = 0
   for _ in 0..rounds { sum ^= churn(count, loads, edit rng, edit times) }
   Console.print("{count} keys: {sum}")
-  [grow, turn, scan, empty] = arrays.map(times, time => time.ms())
+  (grow, turn, scan, empty) = (times[0].ms(), times[1].ms(), times[2].ms(), times[3].ms())
   Log.line("{count} keys: grow {grow} ms, replace {turn} ms, read {scan} ms, empty {empty} ms")
 }
 
