@@ -38,6 +38,9 @@ pub inline fn position_of(hash: u64) -> Position {
 // The same curve with fewer instructions, for SpiralMap. It rounds differently, so about one hash
 // in 2^32 gets a position that's 1 away from position_of's.
 internal fn quick_position_of(hash: u64) -> Position {
+  claim (Int(result) - Int(position_of(hash))).abs() <= 1
+
+  proof curves_differ_by_rounding(hash)
   inner = (base_weight - added_weight) + hash.mul_high(added_weight)
   u32(hash.mul_high((~base_weight + 1) + hash.mul_high(inner)) >> 32)
 }
@@ -87,4 +90,35 @@ pub proof fn slots_are_not_shared(a: Bucket, b: Bucket, count: BucketCount) {
   require count <= a < b < 2 * count
 
   claim slot_of(a) != slot_of(b)
+}
+
+// Before their low 32 bits are dropped, the two curves are only a few units apart. They're the same
+// cubic, and each product that's rounded down loses less than a unit.
+proof fn curves_differ_by_rounding(hash: u64) {
+  spec one = 1 << 64
+  spec x = Int(hash)
+  spec added = x * Int(added_weight) / one
+  spec weight = Int(base_weight) + added
+  spec bend = x * (one - 1 - x) / one
+  spec sag = bend * weight / one
+  spec inner = weight - Int(added_weight)
+  spec middle = x * inner / one
+  spec outer = one - Int(base_weight) + middle
+  spec quick = x * outer / one
+  claim -8 <= (x - sag) - quick <= 8
+
+  scaled_rounding(x * Int(added_weight), x)
+  scaled_rounding(x * (one - 1 - x), weight)
+  scaled_rounding(x * inner, x)
+  mul_monotonic(x, one, weight)
+  mul_nonnegative(x, weight)
+}
+
+// Rounding a product down, and then multiplying it by a fraction, loses less than a unit.
+proof fn scaled_rounding(product: Int, factor: Int) {
+  spec one = 1 << 64
+
+  require 0 <= product, 0 <= factor <= one
+
+  claim 0 <= product * factor - product / one * factor * one <= one * one
 }
