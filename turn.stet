@@ -1,8 +1,8 @@
 // The spiral's mapping for one number of buckets, with all that doesn't depend on the key worked
 // out beforehand.
 
-import ./address { BucketCount, Position }
-import ./block { Level }
+import ./address { BucketCount, Position, bucket_of }
+import ./block { Level, level_of }
 import ./loads { Loads }
 
 pub type Turn {
@@ -14,6 +14,9 @@ pub type Turn {
   // No table has so many keys that an entry's number needs more bits than these.
   pub readonly entry_mask: u32,
 }
+  claim @spare_bits == 32 - level_of(@count)
+  claim @boundary == u32.wrap(@count << @spare_bits)
+  claim @entry_mask == block.entry_mask(level_of(@count))
 
 // Where a position belongs. A step makes it stale.
 pub data Home { position: Position, slot: Size, level: Level }
@@ -29,20 +32,21 @@ pub inline fn Turn.level(self) -> Level { 32 - @spare_bits }
 
 // This isn't marked `inline`, so that its guards are proved once and not again in each caller.
 pub fn Turn.home(self, position: Position) -> Home {
+  // So what address.stet proves of its mapping holds for the map's too.
+  claim result == home_of(position, @count)
+
+  spec path = (1 << 32) + Int(position)
+  prove (position < @boundary) == ((path >> @spare_bits) < @count) by bits
+  prove (path >> (@spare_bits - Int(position < @boundary))) == bucket_of(position, @count)
   spare_bits = @spare_bits - Int(position < @boundary)
   bucket = (Int(position) | (1 << 32)) >> spare_bits
   Home { position, slot: (bucket >> bucket.trailing_zeros()) >> 1, level: 32 - spare_bits }
 }
 
-// So what address.stet proves of its mapping holds for the map's too.
-pub proof fn turns_follow_the_plain_mapping(position: Position, count: BucketCount) {
-  claim Turn.new(count).home(position).slot == address.slot_at(position, count)
-
-  spec turn = Turn.new(count)
-  spec path = (1 << 32) + Int(position)
-  prove (position < turn.boundary) == ((path >> turn.spare_bits) < count) by bits
-  prove (path >> (turn.spare_bits - Int(position < turn.boundary)))
-    == address.bucket_of(position, count)
+// Where address.stet's plain mapping puts a position.
+pub spec fn home_of(position: Position, count: BucketCount) -> Home {
+  bucket = bucket_of(position, count)
+  Home { position, slot: address.slot_of(bucket), level: level_of(bucket) }
 }
 
 // A table that's within its threshold has room in a cell for the next entry's number.
