@@ -166,7 +166,7 @@ pub inline fn Block.renumber(edit self, lane: Lane, from: u32, to: u32) {
 pub inline fn Block.candidates(self, position: Position) -> u32 {
   claim result <= all_lanes
   claim every lane in 0..block_cells {
-    has_bit32(result, lane) == (@cells()[lane] is some(cell) and cell.tag == tag_of(position))
+    has_bit32(result, lane) == (@cells()[lane] is some(cell) and cell.may_have(position))
   }
 
   tag = tag_of(position)
@@ -264,6 +264,8 @@ pub spec fn Cell.item(self, bucket: Bucket) -> Item {
   Item { position: (high & ~511) | (u32(@tag) << 1), entry: @word & entry_mask(level) }
 }
 
+pub spec fn Cell.may_have(self, position: Position) -> Bool { @tag == tag_of(position) }
+
 pub spec fn Cell.renumbered(self, from: u32, to: u32) -> Cell {
   Cell { tag: @tag, word: @word ^ from ^ to }
 }
@@ -290,6 +292,8 @@ spec fn Block.in_lane(self, lane: Int) -> Cell? {
 
 // How many cells stand for an item, if the block is in this bucket.
 pub spec fn Block.count(self, bucket: Bucket, item: Item) -> Int {
+  claim 0 <= result
+
   @cells().count(lane => stands_for(lane, bucket, item))
 }
 

@@ -4,10 +4,15 @@
 // block is empty, and the newest comes first in its chain. All of a chain's other blocks are full,
 // including the one in the slot.
 
-import ./address { Bucket, BucketCount, Position, slot_of }
-import ./block { Block, Cell, Lane, Link, block_bytes, entry_mask, no_link }
+part proofs/chains, proofs/buckets
+
+import ./address { Bucket, BucketCount, Position, bucket_of, slot_of }
+import ./block {
+  Block, Cell, Item, Lane, Link, block_bytes, block_cells, covers, entry_mask, item_for, level_of,
+  no_link, stands_for,
+}
 import ./pages { Pages }
-import ./turn { Home, Turn }
+import ./turn { Home, Turn, home_of }
 
 // `owner` is the slot whose chain has this block.
 type Overflow { block: Block, owner: u32 }
@@ -16,18 +21,33 @@ const overflow_bytes = block_bytes + 4
 
 // Where a cell was found. Any change to the table makes it stale. `link` is no_link if the cell is
 // in the slot's own block.
-pub type Found { slot: Size, link: Link, lane: Lane, pub readonly entry: u32 }
+pub type Found {
+  slot: Size,
+  link: Link,
+  lane: Lane,
+  pub readonly entry: u32,
+  pub readonly item: ProofOnly<Item>,
+}
 
 // A lane of a slot's own block. Its cell stays there until it's removed or the table takes a step.
 pub type Spot { slot: Size, lane: Lane }
 
-// Every entry's number has to fit in the turn's entry_mask, even after a shrinking step.
-pub type Buckets { slots: Pages<Block>, overflow: Pages<Overflow>, turn: Turn }
+// Every entry's number has to fit in the turn's entry_mask, even after a shrinking step. The claims
+// are about a table that `is_valid`, and every change keeps it so.
+pub type Buckets {
+  slots: Pages<Block>,
+  overflow: Pages<Overflow>,
+  turn: Turn,
+  ranks: ProofOnly<Ranks>,
+}
 
 pub fn Buckets.new() -> Buckets {
+  claim result.is_valid() and result.count() == 1
+  claim every item: Item { result.count_of(item) == 0 }
+
   var slots = Pages<Block>.new()
   slots.push(Block.new())
-  Buckets { slots, overflow: Pages.new(), turn: Turn.new(1) }
+  Buckets { slots, overflow: Pages.new(), turn: Turn.new(1), ranks: proof_only(Ranks {}) }
 }
 
 pub fn Buckets.count(self) -> BucketCount { @turn.count }
@@ -45,29 +65,63 @@ fn Buckets.block(self, slot: Size, link: Link) -> edit Block {
 // Returns the first cell in the slot's own block that may have this position. If the key is in the
 // table, this is its cell 99 times in 100.
 pub inline fn Buckets.guess(self, home: Home) -> Found? {
+  claim if @is_valid() and @is_current(home) and result is some(found) { @holds(found) }
+
   block = @slots.at(home.slot)
   lanes = block.candidates(home.position)
   if lanes == 0 { return none }
   lane = lanes.trailing_zeros()
-  Found { slot: home.slot, link: no_link, lane, entry: block.cell(lane).entry(@turn.entry_mask) }
+  proof cell_is_in_its_bucket(self, home, no_link, lane)
+  @found_at(home, no_link, lane, block.cell(lane))
+}
+
+inline fn Buckets.found_at(self, home: Home, link: Link, lane: Lane, cell: Cell) -> Found {
+  Found {
+    slot: home.slot,
+    link,
+    lane,
+    entry: cell.entry(@turn.entry_mask),
+    item: proof_only(cell.item(bucket_of(home.position, @count()))),
+  }
 }
 
 // Returns true only if no cell has this position, and 98 times in 100 if none does.
 pub inline fn Buckets.rules_out(self, home: Home) -> Bool {
+  claim if @is_valid() and @is_current(home) and result {
+    every entry: u32 { @count_of(item_for(home.position, entry)) == 0 }
+  }
+
+  proof every_item_has_a_candidate(self, home)
   block = @slots.at(home.slot)
   block.candidates(home.position) == 0 and block.next() == no_link
 }
 
 // Finds the cell that may have this position, and has an entry that `is_wanted` accepts.
 pub inline fn Buckets.find(self, home: Home, is_wanted: fn(u32) -> Bool) -> Found? {
+  spec is_ready = @is_valid() and @is_current(home)
+  claim if is_ready and result is some(found) { @holds(found) and is_wanted(found.entry) }
+  claim if is_ready and result is none {
+    every entry: u32 {
+      if @count_of(item_for(home.position, entry)) > 0 { not is_wanted(entry) }
+    }
+  }
+
+  proof every_item_has_a_candidate(self, home)
   var link = no_link
   loop {
+    invariant if is_ready { @has_searched_up_to(home, link, is_wanted) }
+
     block = @block(home.slot, link)
+    prove if is_ready { block == @chains().block(home.slot, link) }
     var lanes = block.candidates(home.position)
     while lanes != 0 {
+      invariant if is_ready { @has_searched_all_but(home, link, lanes, is_wanted) }
+
       lane = lanes.trailing_zeros()
-      entry = block.cell(lane).entry(@turn.entry_mask)
-      if is_wanted(entry) { return Found { slot: home.slot, link, lane, entry } }
+      proof cell_is_in_its_bucket(self, home, link, lane)
+      proof lowest_bit(lanes)
+      found = @found_at(home, link, lane, block.cell(lane))
+      if is_wanted(found.entry) { return found }
       lanes &= lanes - 1
     }
 
@@ -256,4 +310,45 @@ pub fn Buckets.page_count(self) -> Size { @slots.page_count() + @overflow.page_c
 
 pub fn Buckets.bytes(self) -> Size {
   @slots.capacity * block_bytes + @overflow.capacity * overflow_bytes
+}
+
+// The claims are written in these terms, which are never compiled.
+
+// The chains are as the top of this file says, and each cell is in the bucket that covers its
+// position.
+pub spec fn Buckets.is_valid(self) -> Bool {
+  @slots.size == @count()
+    and @slots.is_snug()
+    and @overflow.is_snug()
+    and @chains().is_linked()
+    and @chains().is_packed()
+    and @chains().is_placed(@count())
+}
+
+// How many cells of a bucket that's in use stand for an item.
+pub spec fn Buckets.count_in(self, bucket: Bucket, item: Item) -> Int {
+  @chains().count(slot_of(bucket), bucket, item)
+}
+
+// The same, in the bucket where address.stet says that the item belongs.
+pub spec fn Buckets.count_of(self, item: Item) -> Int {
+  @count_in(bucket_of(item.position, @count()), item)
+}
+
+pub spec fn Buckets.is_current(self, home: Home) -> Bool {
+  home == home_of(home.position, @count())
+}
+
+// Whether a Found is still where its item's cell is.
+pub spec fn Buckets.holds(self, found: Found) -> Bool {
+  @is_at(found.slot, found.link, found.lane, found.item)
+    and found.entry == found.item.entry
+    and @count_of(found.item) > 0
+}
+
+spec fn Buckets.is_at(self, slot: Size, link: Link, lane: Lane, item: Item) -> Bool {
+  bucket = bucket_of(item.position, @count())
+  slot == slot_of(bucket)
+    and @chains().has_block(slot, link)
+    and stands_for(@chains().block(slot, link).cells()[lane], bucket, item)
 }

@@ -1,9 +1,6 @@
 import splitmix
 import ./address { slot_at }
 
-// What a cell stands for.
-data Item { position: Position, entry: u32 }
-
 // A table of one bucket can number this many entries, which is twice what a map gives it.
 const max_entries = 512
 

@@ -169,3 +169,34 @@ proof fn unsplit_keeps_a_cell(cell: Cell, bucket: Bucket) {
     cases level
   }
 }
+
+// A lookup reads every cell with the turn's mask, which in a newer bucket is a bit narrower.
+pub proof fn narrower_mask_reads_the_entry(cell: Cell, bucket: Bucket, level: Level) {
+  require level <= level_of(bucket), cell.item(bucket).entry <= entry_mask(level)
+
+  claim cell.entry(entry_mask(level)) == cell.item(bucket).entry
+}
+
+pub proof fn tag_is_the_items(cell: Cell, bucket: Bucket, position: Position) {
+  require cell.item(bucket).position == position & ~1
+
+  claim cell.may_have(position)
+}
+
+// Names a lane that has one of the cells which a block counts.
+pub spec fn Block.lane_with(self, bucket: Bucket, item: Item) -> Int {
+  opaque
+
+  claim 0 <= result < block_cells
+  claim if @count(bucket, item) > 0 { stands_for(@cells()[result], bucket, item) }
+
+  @cells().find_where(lane => stands_for(lane, bucket, item)) else 0
+}
+
+pub proof fn empty_block_has_no_items(block: Block) {
+  claim if block.size() == 0 {
+    every bucket: Bucket {
+      every item: Item { block.count(bucket, item) == 0 }
+    }
+  }
+}
