@@ -139,12 +139,9 @@ pub inline fn Block.remove(edit self, lane: Lane) {
 
 // Takes out any one cell. The block mustn't be empty.
 pub inline fn Block.pop(edit self) -> Cell {
-  claim every bucket: Bucket {
-    every item: Item {
-      @count(bucket, item) == (old self).count(bucket, item) - Int(result.item(bucket) == item)
-    }
-  }
-
+  spec first = (old self).first_lane()
+  claim first < block_cells and (old self).cells()[first] == result
+  claim @cells() == (old self).cells().with_item_at(first, none)
   claim @next() == (old self).next() and @size() == (old self).size() - 1
 
   lane = @used().trailing_zeros()
@@ -279,6 +276,8 @@ pub spec fn Block.cells(self) -> [Cell?] {
 
   range_list(0, block_cells).map(lane => @in_lane(lane))
 }
+
+pub spec fn Block.first_lane(self) -> Int { @used().trailing_zeros() }
 
 spec fn Block.in_lane(self, lane: Int) -> Cell? {
   require 0 <= lane < block_cells

@@ -4,7 +4,7 @@
 // block is empty, and the newest comes first in its chain. All of a chain's other blocks are full,
 // including the one in the slot.
 
-part proofs/chains, proofs/buckets
+part proofs/chains, proofs/buckets, proofs/edits
 
 import ./address { Bucket, BucketCount, Position, bucket_of, slot_of }
 import ./block {
@@ -91,8 +91,8 @@ pub inline fn Buckets.rules_out(self, home: Home) -> Bool {
     every entry: u32 { @count_of(item_for(home.position, entry)) == 0 }
   }
 
-  proof every_item_has_a_candidate(self, home)
   block = @slots.at(home.slot)
+  proof if @is_valid() and @is_current(home) { lone_block_decides(self, home, block) }
   block.candidates(home.position) == 0 and block.next() == no_link
 }
 
@@ -106,7 +106,6 @@ pub inline fn Buckets.find(self, home: Home, is_wanted: fn(u32) -> Bool) -> Foun
     }
   }
 
-  proof every_item_has_a_candidate(self, home)
   var link = no_link
   loop {
     invariant if is_ready { @has_searched_up_to(home, link, is_wanted) }
@@ -125,6 +124,7 @@ pub inline fn Buckets.find(self, home: Home, is_wanted: fn(u32) -> Bool) -> Foun
       lanes &= lanes - 1
     }
 
+    proof if is_ready { block_was_searched(self, home, link, is_wanted) }
     link = block.next()
     if link == no_link { return none }
   }
@@ -134,35 +134,70 @@ pub inline fn Buckets.find(self, home: Home, is_wanted: fn(u32) -> Bool) -> Foun
 pub inline fn Buckets.add(edit self, home: Home, entry: u32) -> ignorable Spot? {
   require entry <= @turn.entry_mask
 
+  spec is_ready = (old self).is_valid() and (old self).is_current(home)
+  spec item = item_for(home.position, entry)
+  claim if is_ready { @has_changed(old self, none, item) }
+  claim if is_ready and result is some(spot) { @holds_at(spot, item) }
+
   cell = Cell.new(home.position, home.level, entry)
   edit block = @slots.at(home.slot)
-  if block.is_full() {
+  spot: Spot? = if block.is_full() {
     @add_to_overflow(home.slot, cell)
     none
   } else {
-    Spot { slot: home.slot, lane: block.add(cell) }
+    lane = block.add(cell)
+    proof if is_ready { lane_was_written(old self, self, home.slot, no_link, lane) }
+    Spot { slot: home.slot, lane }
   }
+
+  proof if is_ready { cell_was_added(old self, self, home, entry, cell) }
+  spot
 }
 
 fn Buckets.add_to_overflow(edit self, slot: Size, cell: Cell) {
+  spec is_ready =
+    (old self).is_valid() and slot < (old self).count() and (old self).slots.items()[slot].is_full()
+  claim if is_ready {
+    @has_swapped(old self, slot, none, cell) and @chains().is_packed()
+  }
+
   next = @slots.at(slot).next()
   if next == no_link or @linked(next).is_full() {
     var block = Block.new()
     block.set_next(next)
     @overflow.push(Overflow { block, owner: u32(slot) })
     @slots.at(slot).set_next(Link(@overflow.size))
+    @ranks = proof_only(@ranks.with_one_before(next))
+    proof if is_ready { block_was_linked(old self, self, slot) }
   }
 
-  @linked(@slots.at(slot).next()).add(cell)
+  spec before = self
+  newest = @slots.at(slot).next()
+  lane = @linked(newest).add(cell)
+  proof if is_ready { newest_gained_a_cell(before, self, slot, lane, cell) }
 }
 
 // Makes a cell refer to another entry.
 pub inline fn Buckets.renumber_at(edit self, spot: Spot, from: u32, to: u32) {
+  claim every item: Item {
+    if (old self).can_renumber(item, from, to) and (old self).holds_at(spot, item) {
+      @has_changed(old self, item, Item { ..item, entry: to })
+    }
+  } by {
+    lane_was_written(old self, self, spot.slot, no_link, spot.lane)
+    cell_was_renumbered(old self, self, spot.slot, no_link, spot.lane, item, to)
+  }
+
   @slots.at(spot.slot).renumber(spot.lane, from, to)
 }
 
 // Makes the cell that has this position refer to another entry.
 pub inline fn Buckets.renumber(edit self, position: Position, from: u32, to: u32) {
+  spec item = item_for(position, from)
+  spec is_ready =
+    (old self).can_renumber(item, from, to) and (old self).is_only_with_its_entry(item)
+  claim if is_ready { @has_changed(old self, item, item_for(position, to)) }
+
   if @guess(@home(position)) is some(found) and found.entry == from {
     @renumber_at(Spot { slot: found.slot, lane: found.lane }, from, to)
   } else {
@@ -171,34 +206,93 @@ pub inline fn Buckets.renumber(edit self, position: Position, from: u32, to: u32
 }
 
 fn Buckets.search_and_renumber(edit self, position: Position, from: u32, to: u32) {
+  spec item = item_for(position, from)
+  spec is_ready =
+    (old self).can_renumber(item, from, to) and (old self).is_only_with_its_entry(item)
+  claim if is_ready { @has_changed(old self, item, item_for(position, to)) }
+
   found = @find_entry(position, from)
   @block(found.slot, found.link).renumber(found.lane, from, to)
+  proof if is_ready {
+    prove @chains().differs_only_in((old self).chains(), found.slot, found.link)
+    lane_was_written(old self, self, found.slot, found.link, found.lane)
+    cell_was_renumbered(old self, self, found.slot, found.link, found.lane, item, to)
+  }
 }
 
 // Finds the cell of an entry that's in the table.
 pub inline fn Buckets.find_entry(self, position: Position, entry: u32) -> Found {
+  claim if @is_valid() { @holds(result) and result.entry == entry }
+
   @find(@home(position), each => each == entry) else panic("a key's hash has changed")
 }
 
 // Removes a cell, and returns its entry.
 pub inline fn Buckets.remove(edit self, found: Found) -> ignorable u32 {
-  edit block = @slots.at(found.slot)
-  if block.next() == no_link { block.remove(found.lane) } else { @remove_from_chain(found) }
+  spec is_ready = (old self).is_valid() and (old self).holds(found)
+  claim result == found.entry
+  claim if is_ready { @has_changed(old self, found.item, none) }
+  claim every spot: Spot {
+    every item: Item {
+      if is_ready and item != found.item and (old self).holds_at(spot, item) {
+        @holds_at(spot, item)
+      }
+    }
+  }
 
+  edit block = @slots.at(found.slot)
+  if block.next() == no_link {
+    block.remove(found.lane)
+    proof if is_ready { lone_block_lost_a_cell(old self, self, found) }
+  } else {
+    @remove_from_chain(found)
+  }
+
+  proof if is_ready { cell_was_removed(old self, self, found) }
   found.entry
 }
 
 // Removes a cell, and fills its lane from the one block of its chain that needn't be full.
 fn Buckets.remove_from_chain(edit self, found: Found) {
+  spec was = (old self).chains()
+  spec is_ready =
+    (old self).is_valid() and (old self).holds(found) and was.slots[found.slot].next() != no_link
+  claim if is_ready { @has_lost(old self, found, no_link) }
+
   newest = @slots.at(found.slot).next()
   if found.link == newest {
     @linked(newest).remove(found.lane)
+    proof if is_ready { newest_lost_a_cell(old self, self, found.slot, found.lane) }
   } else {
     filler = @linked(newest).pop()
+    spec popped = self
+    prove if is_ready { popped.chains().differs_only_in(was, found.slot, newest) }
+    prove if is_ready {
+      @block(found.slot, found.link) == was.block(found.slot, found.link)
+    }
+
     @block(found.slot, found.link).set(found.lane, filler)
+    prove if is_ready {
+      @chains().differs_only_in(popped.chains(), found.slot, found.link)
+    }
+
+    proof if is_ready { hole_was_filled(old self, popped, self, found, filler) }
   }
 
-  if @linked(newest).size() == 0 { _ = @release_overflow(found.slot) }
+  spec lighter = self
+  prove if is_ready {
+    @has_lost(old self, found, newest) and @chains().slots[found.slot].next() == newest
+  }
+
+  prove if is_ready { @linked(newest) == @chains().block(found.slot, newest) }
+  if @linked(newest).size() == 0 {
+    _empty = @release_overflow(found.slot)
+    proof if is_ready {
+      empty_block_was_released(old self, lighter, self, found, _empty)
+    }
+  } else {
+    prove if is_ready { @chains().is_packed() }
+  }
 }
 
 // Retires the most crowded bucket into two new ones, and returns how many cells it held.
@@ -259,17 +353,37 @@ inline fn Buckets.take_overflow(edit self, slot: Size) -> List<Block> {
 // Takes out a bucket's first overflow block. The last one in the pages moves into the gap, so there
 // are never any holes, and whole pages can be given back.
 fn Buckets.release_overflow(edit self, slot: Size) -> Block {
+  spec was = (old self).chains()
+  spec is_ready = (old self).is_whole()
+    and slot < was.slots.size
+    and was.slots[slot].next() != no_link
+    and was.is_packed_but(was.slots[slot].next())
+  claim if is_ready {
+    @has_given_up(old self, slot, [result]) and result == was.block(slot, was.slots[slot].next())
+  }
+
   gap = @slots.at(slot).next()
   last = Link(@overflow.size)
   released = @overflow.swap_remove(gap - 1).block
+  @ranks = proof_only(@ranks.without(gap))
   @slots.at(slot).set_next(released.next())
   if gap != last {
     owner = @overflow.at(gap - 1).owner
     var before = no_link
-    while @block(owner, before).next() != last { before = @block(owner, before).next() }
+    spec unlinked = @chains()
+    prove if is_ready { unlinked.is_release_of(was, slot, last) }
+    while @block(owner, before).next() != last {
+      invariant if is_ready { unlinked.has_block(owner, before) }
+
+      before = @block(owner, before).next()
+    }
+
+    proof if is_ready { one_block_links_to_the_last(was, unlinked, slot, before) }
     @block(owner, before).set_next(gap)
   }
 
+  prove if is_ready { @chains().is_release_of(was, slot, gap) }
+  proof if is_ready { block_was_released(was, @chains(), slot) }
   released
 }
 
@@ -317,12 +431,7 @@ pub fn Buckets.bytes(self) -> Size {
 // The chains are as the top of this file says, and each cell is in the bucket that covers its
 // position.
 pub spec fn Buckets.is_valid(self) -> Bool {
-  @slots.size == @count()
-    and @slots.is_snug()
-    and @overflow.is_snug()
-    and @chains().is_linked()
-    and @chains().is_packed()
-    and @chains().is_placed(@count())
+  @is_whole() and @chains().is_packed() and @chains().is_placed(@count())
 }
 
 // How many cells of a bucket that's in use stand for an item.
@@ -344,6 +453,27 @@ pub spec fn Buckets.holds(self, found: Found) -> Bool {
   @is_at(found.slot, found.link, found.lane, found.item)
     and found.entry == found.item.entry
     and @count_of(found.item) > 0
+}
+
+// Whether a table is valid, and holds what it did before, but for one item less or more or both.
+pub spec fn Buckets.has_changed(self, before: Buckets, gone: Item?, added: Item?) -> Bool {
+  @is_valid() and @count() == before.count() and every item: Item {
+    @count_of(item) == before.count_of(item) - Int(gone == item) + Int(added == item)
+  }
+}
+
+pub spec fn Buckets.holds_at(self, spot: Spot, item: Item) -> Bool {
+  @is_at(spot.slot, no_link, spot.lane, item)
+}
+
+pub spec fn Buckets.can_renumber(self, item: Item, from: u32, to: u32) -> Bool {
+  @is_valid() and item.entry == from and to <= entry_mask(level_of(@count()))
+}
+
+pub spec fn Buckets.is_only_with_its_entry(self, item: Item) -> Bool {
+  every other: Item {
+    if @count_of(other) > 0 and other.entry == item.entry { other == item }
+  }
 }
 
 spec fn Buckets.is_at(self, slot: Size, link: Link, lane: Lane, item: Item) -> Bool {

@@ -200,3 +200,31 @@ pub proof fn empty_block_has_no_items(block: Block) {
     }
   }
 }
+
+pub proof fn renumbering_keeps_the_position(cell: Cell, bucket: Bucket, to: u32) {
+  require to <= entry_mask(level_of(bucket))
+
+  spec item = cell.item(bucket)
+  claim cell.renumbered(item.entry, to).item(bucket) == Item { ..item, entry: to } by {
+    cases level_of(bucket)
+  }
+}
+
+pub proof fn masks_grow_with_the_level(low: Level, high: Level) {
+  require low <= high
+
+  claim entry_mask(low) <= entry_mask(high)
+}
+
+pub proof fn lane_changes_the_counts(before: Block, after: Block, lane: Lane) {
+  require after.cells() == before.cells().with_item_at(lane, after.cells()[lane])
+
+  claim every bucket: Bucket {
+    every item: Item {
+      after.count(bucket, item)
+        == before.count(bucket, item)
+          - Int(stands_for(before.cells()[lane], bucket, item))
+          + Int(stands_for(after.cells()[lane], bucket, item))
+    }
+  }
+}

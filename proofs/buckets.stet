@@ -130,3 +130,53 @@ proof fn every_item_has_a_candidate(buckets: Buckets, home: Home) {
       and buckets.entry_at(home.slot, Link(link), lane) == entry
   }
 }
+
+proof fn lone_block_decides(buckets: Buckets, home: Home, block: Block) {
+  require buckets.is_valid(),
+    buckets.is_current(home),
+    buckets.chains().slots.get(home.slot) == block
+
+  claim if block.candidates(home.position) == 0 and block.next() == no_link {
+    every entry: u32 { buckets.count_of(item_for(home.position, entry)) == 0 }
+  }
+
+  if block.candidates(home.position) == 0 and block.next() == no_link {
+    every_item_has_a_candidate(buckets, home)
+    zero_has_no_bits()
+    prove every link: Link {
+      if buckets.chains().has_block(home.slot, link) { link == no_link }
+    }
+
+    prove every lane in 0..block_cells { not buckets.is_candidate(home, no_link, lane) }
+  }
+}
+
+// A search that has finished one block can go on to the next, or else has rejected every item.
+proof fn block_was_searched(buckets: Buckets, home: Home, link: Link, is_wanted: fn(u32) -> Bool) {
+  require buckets.is_valid(), buckets.is_current(home)
+  require buckets.has_searched_up_to(home, link, is_wanted),
+    buckets.has_searched_all_but(home, link, 0, is_wanted)
+
+  spec next = buckets.chains().block(home.slot, link).next()
+  claim if next != no_link { buckets.has_searched_up_to(home, next, is_wanted) }
+  claim if next == no_link {
+    every entry: u32 {
+      if buckets.count_of(item_for(home.position, entry)) > 0 { not is_wanted(entry) }
+    }
+  }
+
+  chains = buckets.chains()
+  no_block_is_skipped(chains, home.slot, link)
+  zero_has_no_bits()
+  if next == no_link {
+    prove every seen: Link {
+      every lane in 0..block_cells {
+        if buckets.is_candidate(home, seen, lane) {
+          not is_wanted(buckets.entry_at(home.slot, seen, lane))
+        }
+      }
+    }
+
+    every_item_has_a_candidate(buckets, home)
+  }
+}

@@ -5,10 +5,22 @@ part of buckets
 // Each overflow block's place in its chain, counting from 1 at the oldest, which comes last.
 spec data Ranks { of: List<Int> = [] }
 
+spec fn Ranks.with_one_before(self, next: Link) -> Ranks {
+  Ranks { of: @of + [(@of.get(next - 1) else 0) + 1] }
+}
+
+spec fn Ranks.without(self, link: Link) -> Ranks {
+  if 1 <= link <= @of.size { Ranks { of: @of.swap_removed(link - 1) } } else { self }
+}
+
 spec data Chains { slots: List<Block>, overflow: List<Overflow>, ranks: List<Int> }
 
 spec fn Buckets.chains(self) -> Chains {
   Chains { slots: @slots.items(), overflow: @overflow.items(), ranks: @ranks.of }
+}
+
+spec fn Buckets.is_whole(self) -> Bool {
+  @slots.size == @count() and @slots.is_snug() and @overflow.is_snug() and @chains().is_linked()
 }
 
 // Whether a link names one of a slot's blocks. no_link names the one in the slot.
@@ -21,6 +33,10 @@ spec fn Chains.block(self, slot: Int, link: Int) -> Block {
   require @has_block(slot, link)
 
   if link == 0 { @slots[slot] } else { @overflow[link - 1].block }
+}
+
+spec fn Chains.cell(self, slot: Int, link: Int, lane: Lane) -> Cell? {
+  if @has_block(slot, link) { @block(slot, link).cells()[lane] } else { none }
 }
 
 spec fn Chains.rank(self, link: Int) -> Int {
@@ -50,13 +66,16 @@ spec fn Chains.is_linked(self) -> Bool {
 }
 
 // No overflow block is empty, and only a chain's newest block has room.
-spec fn Chains.is_packed(self) -> Bool {
+spec fn Chains.is_packed(self) -> Bool { @is_packed_but(no_link) }
+
+// The same, partway through a change that has left one block empty.
+spec fn Chains.is_packed_but(self, empty: Link) -> Bool {
   opaque
   (every slot in 0..@slots.size {
     @slots[slot].next() == no_link or @slots[slot].size() == block_cells
   })
     and every k in 0..@overflow.size {
-      @overflow[k].block.size() > 0
+      (@overflow[k].block.size() > 0 or k + 1 == empty)
         and (@overflow[k].block.size() == block_cells or @is_newest(k + 1))
     }
 }
@@ -98,6 +117,20 @@ spec fn Chains.is_placed(self, count: BucketCount) -> Bool {
 
 spec fn fits(item: Item, bucket: Bucket, count: BucketCount) -> Bool {
   covers(bucket, item.position) and item.entry <= entry_mask(level_of(count))
+}
+
+// The blocks before the next one in a chain are this one and those before it.
+proof fn no_block_is_skipped(chains: Chains, slot: Size, link: Link) {
+  require chains.is_linked(), chains.has_block(slot, link)
+
+  spec next = chains.block(slot, link).next()
+  claim chains.has_block(slot, next)
+  claim every other: Link {
+    if chains.has_block(slot, other) {
+      (next == no_link or chains.comes_before(other, next))
+        == (other == link or chains.comes_before(other, link))
+    }
+  }
 }
 
 proof fn block_is_counted(chains: Chains, slot: Int, link: Int, bucket: Bucket, item: Item) {
