@@ -4,12 +4,12 @@
 // block is empty, and the newest comes first in its chain. All of a chain's other blocks are full,
 // including the one in the slot.
 
-part proofs/chains, proofs/buckets, proofs/edits
+part proofs/chains, proofs/buckets, proofs/edits, proofs/steps
 
 import ./address { Bucket, BucketCount, Position, bucket_of, slot_of }
 import ./block {
-  Block, Cell, Item, Lane, Link, block_bytes, block_cells, covers, entry_mask, item_for, level_of,
-  no_link, stands_for,
+  cell_was_popped, empty_block_has_no_items, Block, Cell, Item, Lane, Link, block_bytes,
+  block_cells, covers, entry_mask, item_for, level_of, no_link, stands_for,
 }
 import ./pages { Pages }
 import ./turn { Home, Turn, home_of }
@@ -297,16 +297,28 @@ fn Buckets.remove_from_chain(edit self, found: Found) {
 
 // Retires the most crowded bucket into two new ones, and returns how many cells it held.
 pub fn Buckets.grow(edit self) -> Size {
+  spec was = old self
+  claim @count() == was.count() + 1
+  claim if was.is_valid() { @holds_the_same_as(was) and @has_retired_one_bucket(was) }
+
   retired = @count()
   slot = slot_of(retired)
   overflow = @take_overflow(slot)
+  spec unchained = self
   edit block = @slots.at(slot)
-  moved = block.size()
+  var moved = block.size()
   odd = block.split(@turn.level())
+  prove if was.is_valid() {
+    @slots.items() == unchained.slots.items().with_item_at(slot, @slots.items()[slot])
+  }
+
   @slots.push(odd)
   @turn = Turn.new(retired + 1)
   @slots.prefetch(slot_of(retired + 1))  // The next step will read this.
-  moved + overflow.sum(each => @add_cells(each, retired))
+  proof if was.is_valid() { bucket_was_split(was, unchained, self, overflow) }
+  moved += @add_blocks(overflow, retired)
+  proof if was.is_valid() { only_the_retired_bucket_moved(was, self) }
+  moved
 }
 
 // Undoes the last growth step, and returns how many cells it moved. The even one of the two newest
@@ -328,25 +340,84 @@ pub fn Buckets.shrink(edit self) -> Size {
     if link == no_link { break }
   }
 
-  @add_cells(odd, 2 * merged + 1) + overflow.sum(each => @add_cells(each, 2 * merged + 1))
+  @add_cells(odd, 2 * merged + 1) + @add_blocks(overflow, 2 * merged + 1)
+}
+
+inline fn Buckets.add_blocks(edit self, blocks: [Block], bucket: Bucket) -> Size {
+  spec was = old self
+  spec is_ready = was.is_valid() and all_fit(blocks, bucket, was.count())
+  claim @count() == was.count()
+  claim if is_ready { @has_gained(was, blocks, bucket) }
+
+  var added = 0
+  for done, block in blocks {
+    invariant @count() == was.count()
+    invariant if is_ready { @has_gained(was, blocks[..done], bucket) }
+
+    proof one_more_block(blocks, done, bucket)
+    added += @add_cells(block, bucket)
+  }
+
+  added
 }
 
 // Adds the cells of a block from a bucket that's no longer in use, and returns how many it had.
 inline fn Buckets.add_cells(edit self, block: Block, bucket: Bucket) -> Size {
+  spec was = old self
+  spec is_ready = was.is_valid() and every item: Item {
+    if block.count(bucket, item) > 0 { fits(item, bucket, was.count()) }
+  }
+
+  claim @count() == was.count()
+  claim if is_ready {
+    @is_valid() and every item: Item {
+      @count_of(item) == was.count_of(item) + block.count(bucket, item)
+    }
+  }
+
   mask = entry_mask(bucket.bit_width() - 1)
   var rest = copy block
-  for _ in 0..block.size() {
+  for done in 0..block.size() {
+    invariant @count() == was.count() and rest.size() == block.size() - done
+    invariant every item: Item { rest.count(bucket, item) <= block.count(bucket, item) }
+    invariant if is_ready {
+      @is_valid() and every item: Item {
+        @count_of(item) + rest.count(bucket, item) == was.count_of(item) + block.count(bucket, item)
+      }
+    }
+
+    spec before = rest
     cell = rest.pop()
+    proof cell_was_popped(before, rest, cell, bucket)
     @add(@home(cell.position(bucket)), cell.entry(mask))
   }
 
+  proof empty_block_has_no_items(rest)
   block.size()
 }
 
 // Takes a bucket's overflow blocks out of the table.
 inline fn Buckets.take_overflow(edit self, slot: Size) -> List<Block> {
+  spec is_ready = (old self).is_valid() and slot < (old self).count()
+  claim @count() == (old self).count()
+  claim if is_ready {
+    @has_given_up(old self, slot, result) and @chains().slots[slot].next() == no_link
+  }
+
   var blocks = List<Block>()
-  while @slots.at(slot).next() != no_link { blocks.push(@release_overflow(slot)) }
+  while @slots.at(slot).next() != no_link {
+    invariant @count() == (old self).count()
+    invariant if is_ready { @has_given_up(old self, slot, blocks) }
+
+    spec before = self
+    spec taken = blocks
+    prove if is_ready { @chains().is_packed_but(@chains().slots[slot].next()) }
+    blocks.push(@release_overflow(slot))
+    proof if is_ready {
+      one_more_was_given_up(old self, before, self, slot, taken, blocks[taken.size])
+    }
+  }
+
   blocks
 }
 
@@ -459,6 +530,24 @@ pub spec fn Buckets.holds(self, found: Found) -> Bool {
 pub spec fn Buckets.has_changed(self, before: Buckets, gone: Item?, added: Item?) -> Bool {
   @is_valid() and @count() == before.count() and every item: Item {
     @count_of(item) == before.count_of(item) - Int(gone == item) + Int(added == item)
+  }
+}
+
+// Whether a table is valid, and every item that it held before is where the mapping now says.
+pub spec fn Buckets.holds_the_same_as(self, before: Buckets) -> Bool {
+  @is_valid() and every item: Item { @count_of(item) == before.count_of(item) }
+}
+
+// Whether the lowest bucket's items are now in two new ones, and each other bucket has just what it
+// had.
+pub spec fn Buckets.has_retired_one_bucket(self, before: Buckets) -> Bool {
+  retired = before.count()
+  retired < address.max_buckets and every item: Item {
+    @count_in(2 * retired, item) + @count_in(2 * retired + 1, item)
+        == before.count_in(retired, item)
+      and every bucket in retired + 1..2 * retired {
+        @count_in(bucket, item) == before.count_in(bucket, item)
+      }
   }
 }
 

@@ -228,3 +228,21 @@ pub proof fn lane_changes_the_counts(before: Block, after: Block, lane: Lane) {
     }
   }
 }
+
+pub proof fn cell_was_popped(before: Block, after: Block, cell: Cell, bucket: Bucket) {
+  spec lane = before.first_lane()
+
+  require 0 <= lane < block_cells,
+    before.cells()[lane] == cell,
+    after.cells() == before.cells().with_item_at(lane, none)
+
+  spec popped = cell.item(bucket)
+  claim every item: Item {
+    after.count(bucket, item) == before.count(bucket, item) - Int(item == popped)
+  }
+
+  claim before.count(bucket, popped) > 0
+  claim item_for(popped.position, cell.entry(entry_mask(level_of(bucket)))) == popped
+
+  lane_changes_the_counts(before, after, lane)
+}
