@@ -8,7 +8,7 @@ part proofs/chains, proofs/buckets, proofs/edits, proofs/steps
 
 import ./address { Bucket, BucketCount, Position, bucket_of, slot_of }
 import ./block {
-  cell_was_popped, empty_block_has_no_items, Block, Cell, Item, Lane, Link, block_bytes,
+  cell_was_popped, empty_block_has_no_items, Block, Cell, Item, Lane, Level, Link, block_bytes,
   block_cells, covers, entry_mask, item_for, level_of, no_link, stands_for,
 }
 import ./pages { Pages }
@@ -326,21 +326,63 @@ pub fn Buckets.grow(edit self) -> Size {
 pub fn Buckets.shrink(edit self) -> Size {
   require @count() > 1
 
+  spec was = old self
+  spec is_ready = was.is_valid() and was.entries_fit(was.count() - 1)
+  claim @count() == was.count() - 1
+  claim if is_ready { @holds_the_same_as(was) and was.has_retired_one_bucket(self) }
+
   merged = @count() - 1
   overflow = @take_overflow(merged)
+  spec unchained = self
   odd = @slots.pop()
   @turn = Turn.new(merged)
   @slots.prefetch(slot_of(max(merged - 1, 1)))  // The next step will merge into this.
+  spec popped = self
+  proof if is_ready { last_slot_was_popped(was, unchained, self, odd, overflow) }
+  @unsplit_chain(slot_of(merged))
+  proof if is_ready {
+    buckets_were_merged(was, unchained, popped, self, odd, overflow)
+  }
+
+  moved = @add_cells(odd, 2 * merged + 1) + @add_blocks(overflow, 2 * merged + 1)
+  proof if is_ready { only_the_retired_bucket_moved(self, was) }
+  moved
+}
+
+// Rewrites the cells in a slot's chain for the bucket that retires next.
+inline fn Buckets.unsplit_chain(edit self, slot: Size) {
+  spec was = (old self).chains()
+  spec is_ready =
+    (old self).is_whole() and slot < (old self).count() and (old self).count() < address.max_buckets
+  claim @count() == (old self).count()
+  claim if is_ready {
+    @has_same_shape(old self) and @chains().is_unsplit_up_to(was, slot, none, level_of(@count()))
+  }
+
   level = @turn.level()
   var link = no_link
   loop {
-    edit even = @block(slot_of(merged), link)
-    even.unsplit(level)
-    link = even.next()
-    if link == no_link { break }
-  }
+    invariant @count() == (old self).count()
+    invariant if is_ready {
+      @has_same_shape(old self) and @chains().is_unsplit_up_to(was, slot, link, level)
+    }
 
-  @add_cells(odd, 2 * merged + 1) + @add_blocks(overflow, 2 * merged + 1)
+    spec before = @chains()
+    prove if is_ready {
+      before.has_block(slot, link) and @block(slot, link) == before.block(slot, link)
+    }
+
+    edit even = @block(slot, link)
+    even.unsplit(level)
+    next = even.next()
+    prove if is_ready { @chains().differs_only_in(before, slot, link) }
+    proof if is_ready {
+      one_more_was_unsplit(was, before, @chains(), slot, link, level)
+    }
+
+    if next == no_link { break }
+    link = next
+  }
 }
 
 inline fn Buckets.add_blocks(edit self, blocks: [Block], bucket: Bucket) -> Size {
@@ -548,6 +590,13 @@ pub spec fn Buckets.has_retired_one_bucket(self, before: Buckets) -> Bool {
       and every bucket in retired + 1..2 * retired {
         @count_in(bucket, item) == before.count_in(bucket, item)
       }
+  }
+}
+
+// Whether every entry's number would fit in a table of `count` buckets.
+pub spec fn Buckets.entries_fit(self, count: BucketCount) -> Bool {
+  every item: Item {
+    if @count_of(item) > 0 { item.entry <= entry_mask(level_of(count)) }
   }
 }
 
