@@ -58,6 +58,9 @@ inline fn fold(a: u64, b: u64) -> u64 { (a *% b) ^ a.mul_high(b) }
 
 // Takes 16 bytes with each multiplication. The last read may overlap the one before it.
 fn mix_bytes(bytes: [u8], state: u64) -> u64 {
+  claim never panics
+  claim terminates
+
   size = bytes.size
   secret = state ^ 0x243f_6a88_85a3_08d3
   var mixed = state.rotate_left(32) ^ 0x9319_8a2e_8370_f344
@@ -185,4 +188,27 @@ every variant of Hash is Hash {
       }
     }
   }
+}
+
+// What a map takes for granted of its keys, which its claims have as a condition. A key is equal
+// only to itself, and a view or a short copy stands for just one key.
+pub spec fn is_lawful<K: MapKey>() -> Bool {
+  opaque
+  (every key: K { is_lawful_key(key) })
+    and every view: K.View { is_view_of(view, K.from_view(view)) }
+}
+
+pub spec fn is_lawful_key<K: MapKey>(key: K) -> Bool {
+  (every other: K { (other == key) == identical(other, key) })
+    and if key.short_copy() is some(short) {
+      K.has_short_copies and every other: K {
+        ((other.short_copy() else short_text.too_long) == short) == identical(other, key)
+      }
+    }
+}
+
+pub spec fn is_view_of<K: MapKey>(view: K.View, key: K) -> Bool {
+  K.short_copy_of_view(view) == key.short_copy()
+    and (every seed: u64 { view.hash(seed) == key.hash(seed) })
+    and every other: K { other.matches(view) == identical(other, key) }
 }

@@ -27,7 +27,7 @@ pub proof fn no_seesaw(loads: Loads, buckets: BucketCount, grew_at: Size, shrank
   claim grew_at - shrank_at > buckets
 }
 
-spec fn Loads.is_settled(self, size: Size, buckets: BucketCount) -> Bool {
+pub spec fn Loads.is_settled(self, size: Size, buckets: BucketCount) -> Bool {
   not @should_grow(size, buckets) and not @should_shrink(size, buckets)
 }
 

@@ -7,7 +7,10 @@
 
 pub module
 
+part proofs/spiral
+
 import ./address { Position, quick_position_of }
+import ./block { Item, item_for }
 import ./buckets { Buckets, Found, Spot }
 import ./hashing
 import ./loads
@@ -64,9 +67,14 @@ pub type SpiralMap<K: MapKey, V: Owned> {
   pub readonly size: Size = 0,
   pub readonly steps: Steps = Steps {},
 }
+  claim every pub method except [get, get_or_insert, get_or_insert_by] {
+    if (old self).is_valid() { @is_valid() }
+  }
 
 // Maps with different seeds put the same keys in different buckets.
 pub fn SpiralMap.new(loads: Loads = Loads {}, seed: u64 = 0) -> SpiralMap<K, V> {
+  claim result.size == 0 and if hashing.is_lawful<K>() { result.is_valid() }
+
   SpiralMap { entries: Pages.new(), copies: Pages.new(), buckets: Buckets.new(), loads, seed }
 }
 
@@ -75,6 +83,9 @@ pub fn SpiralMap.is_empty(self) -> Bool { @size == 0 }
 pub fn SpiralMap.bucket_count(self) -> Size { @buckets.count() }
 
 pub inline fn SpiralMap.has(self, key: K.View) -> Bool {
+  claim if @is_valid() { result == (@value_of(K.from_view(key)) is not none) }
+
+  proof if @is_valid() { view_is_lawful<K>(key) }
   home = @home(key)
   @guess(key, home) is not none or @search(key, home) is not none
 }
@@ -88,8 +99,18 @@ pub inline fn SpiralMap.get(self, key: K.View) -> edit V? {
 
 // Stores a value, and returns the one that it replaced.
 pub inline fn SpiralMap.put(edit self, take key: K, take value: V) -> ignorable V? {
+  spec was = old self
+  claim if was.is_valid() {
+    identical(result, was.value_of(key)) and @differs_only_at(was, key, some(value))
+  }
+
   home = @home(key)
-  if @find_key(key, home) is some(index) { return replace(edit @entries.at(index).value, value) }
+  if @find_key(key, home) is some(index) {
+    replaced = replace(edit @entries.at(index).value, value)
+    proof if was.is_valid() { value_was_replaced(was, self, index) }
+    return replaced
+  }
+
   _ = @add(home, Entry { key, value })
   none
 }
@@ -117,13 +138,20 @@ pub inline fn SpiralMap.get_or_insert_by<K, V, E>(
 
 // Removes a key, and returns its value. The last entry takes its place in the order.
 pub inline fn SpiralMap.remove(edit self, key: K.View) -> ignorable V? {
+  spec was = old self
+  spec wanted = K.from_view(key)
+  claim if was.is_valid() {
+    identical(result, was.value_of(wanted)) and @differs_only_at(was, wanted, none)
+  }
+
+  proof if was.is_valid() { view_is_lawful<K>(key) }
   home = @home(key)
 
   // Each branch has its own removal, so that the first needn't find the block again.
   index = if @guess(key, home) is some(found) {
-    @buckets.remove(found)
+    @remove_cell(found)
   } else {
-    @buckets.remove(try @search(key, home))
+    @remove_cell(try @search(key, home))
   }
 
   @remove_entry(index)
@@ -135,12 +163,17 @@ pub fn SpiralMap.retain<K, V, E>(edit self, keep: fn(K, edit V) -> Bool fails E)
   // Going backward, the entry that fills a gap is one that has already been kept.
   var batch = Batch {}
   for index in reverse 0..@size {
+    invariant if (old self).is_valid() { @is_valid() }
+
+    spec before = self
     edit entry = @entries.at(index)
     is_kept = keep(entry.key, edit entry.value) catch e {
+      proof if before.is_valid() { value_was_replaced(before, self, index) }
       @remove_batch(edit batch)
       fail e
     }
 
+    proof if before.is_valid() { value_was_replaced(before, self, index) }
     batch.indexes[batch.size] = u32(index)
     batch.size += Int(not is_kept)
     if batch.size == batch_size { @remove_batch(edit batch) }
@@ -203,7 +236,16 @@ inline fn SpiralMap.home(self, key: any Hash) -> Home { @buckets.home(@position(
 // lookups the processor overlaps. So each call tries `guess` and then `search`, which settle nearly
 // every lookup between them without a loop or a call.
 inline fn SpiralMap.guess(self, key: K.View, home: Home) -> Found? {
+  spec wanted = K.from_view(key)
+  spec is_ready = @is_valid() and @is_home_of(wanted, home)
+  claim if is_ready and result is some(found) { @has_found(found, wanted) }
+
   found = try @buckets.guess(home)
+  proof if is_ready {
+    view_is_lawful<K>(key)
+    cell_leads_to_an_entry(self, found, wanted)
+  }
+
   is_match = if K.short_copy_of_view(key) is some(short) {
     @copies.at(found.entry).is_same_as(short)
   } else {
@@ -214,18 +256,42 @@ inline fn SpiralMap.guess(self, key: K.View, home: Home) -> Found? {
 }
 
 inline fn SpiralMap.search(self, key: K.View, home: Home) -> Found? {
+  spec wanted = K.from_view(key)
+  spec is_ready = @is_valid() and @is_home_of(wanted, home)
+  claim if is_ready { @is_answer(result, wanted) }
+
+  proof if is_ready { key_has_a_cell(self, wanted) }
   if @buckets.rules_out(home) { return none }
   @search_bucket(key, home.position)
 }
 
 fn SpiralMap.search_bucket(self, key: K.View, position: Position) -> Found? {
-  @buckets.find(@buckets.home(position), entry => @entries.at(entry).key.matches(key))
+  spec wanted = K.from_view(key)
+  spec is_ready = @is_valid() and @is_home_of(wanted, @buckets.home(position))
+  claim if is_ready { @is_answer(result, wanted) }
+
+  found = @buckets.find(@buckets.home(position), entry => @entries.at(entry).key.matches(key))
+  proof if is_ready {
+    view_is_lawful<K>(key)
+    if found is some(cell) {
+      cell_leads_to_an_entry(self, cell, wanted)
+    } else {
+      key_has_a_cell(self, wanted)
+    }
+  }
+
+  found
 }
 
 // The same, for a key that isn't a view. It returns the entry's index.
 inline fn SpiralMap.find_key(self, key: K, home: Home) -> u32? {
+  spec is_ready = @is_valid() and @is_home_of(key, home)
+  claim if is_ready { @is_index_of(result, key) }
+
+  proof if is_ready { key_has_a_cell(self, key) }
   if @buckets.rules_out(home) { return none }
   if @buckets.guess(home) is some(found) {
+    proof if is_ready { cell_leads_to_an_entry(self, found, key) }
     is_match = if key.short_copy() is some(short) {
       @copies.at(found.entry).is_same_as(short)
     } else {
@@ -239,31 +305,86 @@ inline fn SpiralMap.find_key(self, key: K, home: Home) -> u32? {
 }
 
 fn SpiralMap.search_bucket_for_key(self, key: K, position: Position) -> u32? {
-  @buckets.find(@buckets.home(position), entry => @entries.at(entry).key == key)?.entry
+  spec is_ready = @is_valid() and @is_home_of(key, @buckets.home(position))
+  claim if is_ready { @is_index_of(result, key) }
+
+  found = @buckets.find(@buckets.home(position), entry => @entries.at(entry).key == key)
+  proof if is_ready {
+    if found is some(cell) {
+      cell_leads_to_an_entry(self, cell, key)
+    } else {
+      key_has_a_cell(self, key)
+    }
+  }
+
+  found?.entry
 }
 
 // Adds an entry whose key is new, and returns its index.
 inline fn SpiralMap.add(edit self, home: Home, take entry: Entry<K, V>) -> u32 {
+  spec was = old self
+  spec is_ready =
+    was.is_valid() and was.is_home_of(old entry.key, home) and was.lacks(old entry.key)
+  claim if is_ready {
+    @is_valid() and @differs_only_at(was, entry.key, some(entry.value))
+  }
+
+  claim identical(@entries.items(), was.entries.items() + [entry]) and result == was.size
+
   index = u32.of(@size) else panic("a SpiralMap holds at most 2^32 keys")
   if K.has_short_copies { @copies.push(entry.key.short_copy() else too_long) }
   @entries.push(entry)
   @last_cell = @buckets.add(home, index)
   @size = Int(index) + 1
+  spec unstepped = @buckets
+  proof if is_ready { entry_was_added(was, self, home, old entry.key) }
   if @loads.should_grow(@size, @buckets.count()) {
     @last_cell = none
     @steps.keys_moved += @buckets.grow()
     @steps.grown += 1
   }
 
+  proof if is_ready {
+    step_keeps_the_cells(unstepped, @buckets, @key_list(), @seed)
+    loads.one_step_settles_an_insert(@loads, index, unstepped.count())
+    entry_was_appended(was, self, old entry)
+    prove @loads.is_settled(@size, @buckets.count())
+    prove if @last_cell is some(spot) {
+      @buckets.holds_at(spot, item_of(@key_list()[index], @seed, index))
+    }
+  }
+
   index
+}
+
+// Removes an entry's cell, and returns the entry's index.
+inline fn SpiralMap.remove_cell(edit self, found: Found) -> u32 {
+  spec was = old self
+  spec is_ready = was.is_valid() and was.buckets.holds(found)
+  claim result == found.entry and identical(@entries, was.entries)
+  claim if is_ready { result < @size and @is_valid_but_for(result) }
+
+  @buckets.remove(found)
 }
 
 // Removes an entry whose cell has been removed.
 inline fn SpiralMap.remove_entry(edit self, index: u32) -> V {
+  spec was = old self
+  spec is_ready = index < was.size and was.is_valid_but_for(index)
+  claim if is_ready {
+    @is_valid() and @differs_only_at(was, was.key_list()[index], none)
+  }
+
+  claim if is_ready {
+    identical(@entries.items(), was.entries.items().swap_removed(index))
+      and identical(result, was.entries.items()[index].value)
+  }
+
   if K.has_short_copies { _ = @copies.swap_remove(index) }
   var removed = @entries.pop()
   @size = @entries.size
   last = u32(@size)
+  proof if is_ready and index != last { last_can_be_renumbered(was, index) }
   if index != last {
     if @last_cell is some(spot) {
       @buckets.renumber_at(spot, last, index)
@@ -275,9 +396,20 @@ inline fn SpiralMap.remove_entry(edit self, index: u32) -> V {
   }
 
   @last_cell = none
+  spec unstepped = @buckets
+  prove if is_ready {
+    identical(@entries.items(), was.entries.items().swap_removed(index))
+  }
+
+  proof if is_ready { entry_was_removed(was, self, index) }
   if @loads.should_shrink(@size, @buckets.count()) {
     @steps.keys_moved += @buckets.shrink()
     @steps.shrunk += 1
+  }
+
+  proof if is_ready {
+    step_keeps_the_cells(unstepped, @buckets, @key_list(), @seed)
+    entry_was_swapped_out(was, self, index)
   }
 
   take removed.value
@@ -291,6 +423,8 @@ const batch_size = 32
 // Asks for all the buckets that the removals will read before it makes any, so that the waits for
 // memory overlap.
 fn SpiralMap.remove_batch(edit self, edit batch: Batch) {
+  claim if (old self).is_valid() { @is_valid() }
+
   var positions = [Position(0); batch_size]
   for n in 0..batch.size {
     positions[n] = @position(@entries.at(batch.indexes[n]).key)
@@ -299,8 +433,41 @@ fn SpiralMap.remove_batch(edit self, edit batch: Batch) {
   }
 
   for n in 0..batch.size {
-    _ = @remove_entry(@buckets.remove(@buckets.find_entry(positions[n], batch.indexes[n])))
+    invariant if (old self).is_valid() { @is_valid() }
+
+    _ = @remove_entry(@remove_cell(@buckets.find_entry(positions[n], batch.indexes[n])))
   }
 
   batch.size = 0
+}
+
+// The claims are written in these terms, which are never compiled.
+
+pub spec fn SpiralMap.is_valid(self) -> Bool { @is_valid_but_for(none) }
+
+// A key's value, as a search of all the entries would find it.
+pub spec fn SpiralMap.value_of(self, key: K) -> V? {
+  opaque
+
+  claim (result is none) == @lacks(key)
+  claim every entry in @entries.items() {
+    if are_distinct(@key_list()) and identical(entry.key, key) {
+      identical(result, some(entry.value))
+    }
+  }
+
+  if @entries.items().find_where(entry => identical(entry.key, key)) is some(index) {
+    some(@entries.items()[index].value)
+  } else {
+    none
+  }
+}
+
+// Whether one key has this value now, and every other key is as it was.
+pub spec fn SpiralMap.differs_only_at(self, before: SpiralMap<K, V>, key: K, value: V?) -> Bool {
+  @size == before.size - Int(before.value_of(key) is not none) + Int(value is not none)
+    and identical(@value_of(key), value)
+    and every other: K {
+      identical(other, key) or identical(@value_of(other), before.value_of(other))
+    }
 }
