@@ -7,7 +7,7 @@
 
 pub module
 
-part proofs/spiral
+part proofs/spiral, proofs/laws
 
 import ./address { Position, quick_position_of }
 import ./block { Item, item_for }
@@ -74,6 +74,7 @@ pub type SpiralMap<K: MapKey, V: Owned> {
 // Maps with different seeds put the same keys in different buckets.
 pub fn SpiralMap.new(loads: Loads = Loads {}, seed: u64 = 0) -> SpiralMap<K, V> {
   claim result.size == 0 and if hashing.is_lawful<K>() { result.is_valid() }
+  claim every key: K { result.value_of(key) is none }
 
   SpiralMap { entries: Pages.new(), copies: Pages.new(), buckets: Buckets.new(), loads, seed }
 }
@@ -183,7 +184,11 @@ pub fn SpiralMap.retain<K, V, E>(edit self, keep: fn(K, edit V) -> Bool fails E)
 }
 
 // Removes every key, and gives back all the memory that a new map wouldn't have.
-pub fn SpiralMap.clear(edit self) { self = SpiralMap.new(@loads, @seed) }
+pub fn SpiralMap.clear(edit self) {
+  claim @size == 0 and every key: K { @value_of(key) is none }
+
+  self = SpiralMap.new(@loads, @seed)
+}
 
 // Goes through the entries without copying them, as in "for (key, value) in map.iter()".
 pub fn SpiralMap.iter(self) -> Iter<K, V> { Iter { entries: @entries, index: 0 } }

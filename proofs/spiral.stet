@@ -160,6 +160,19 @@ spec fn SpiralMap.is_index_of(self, answer: u32?, key: K) -> Bool {
   }
 }
 
+// Where a key's entry is, if it has one.
+spec fn SpiralMap.index_of(self, key: K) -> Int {
+  opaque
+
+  claim @lacks(key)
+    or (0 <= result < @entries.size and identical(@entries.items()[result].key, key))
+  claim every i in 0..@entries.size {
+    if are_distinct(@key_list()) and identical(@entries.items()[i].key, key) { i == result }
+  }
+
+  @key_list().find_where(each => identical(each, key)) else 0
+}
+
 proof fn view_is_lawful<K: MapKey>(view: K.View) {
   require hashing.is_lawful<K>()
 

@@ -1,0 +1,94 @@
+// Claims about the methods that lend a value, which can't have claims of their own. Each function
+// here makes the real calls, and nothing else calls it.
+
+part of spiral
+
+internal fn get_finds_the_latest_value<K: MapKey, V: Owned + Copy>(
+  map: SpiralMap<K, V>,
+  key: K.View,
+) -> V? {
+  claim if map.is_valid() { identical(result, map.value_of(K.from_view(key))) }
+
+  proof if map.is_valid() { view_is_lawful<K>(key) }
+  if map.get(key) is some(value) { some(value) } else { none }
+}
+
+internal fn writing_through_get_changes_one_key<K: MapKey, V: Owned>(
+  edit map: SpiralMap<K, V>,
+  key: K.View,
+  take value: V,
+) {
+  spec was = old map
+  spec wanted = K.from_view(key)
+  claim if was.is_valid() {
+    map.is_valid()
+      and map.differs_only_at(
+        was,
+        wanted,
+        if was.value_of(wanted) is none { none } else { some(value) },
+      )
+  }
+
+  proof if was.is_valid() { view_is_lawful<K>(key) }
+  if edit map.get(key) is some(place) {
+    place = value
+    proof if was.is_valid() { value_was_replaced(was, map, was.index_of(wanted)) }
+  }
+}
+
+// Returns the value that get_or_insert lends, and writes `later` in its place.
+internal fn get_or_insert_lends_the_keys_value<K: MapKey, V: Owned>(
+  edit map: SpiralMap<K, V>,
+  key: K.View,
+  take first: V,
+  take later: V,
+) -> V {
+  spec was = old map
+  spec wanted = K.from_view(key)
+  claim if was.is_valid() { identical(result, was.value_of(wanted) else first) }
+  claim if was.is_valid() {
+    map.is_valid() and map.differs_only_at(was, wanted, some(later))
+  }
+
+  proof if was.is_valid() { view_is_lawful<K>(key) }
+  edit place = map.get_or_insert(key, first)
+  spec inserted = map
+  lent = replace(edit place, later)
+  proof if was.is_valid() {
+    prove inserted.is_valid() and inserted.differs_only_at(was, wanted, some(lent))
+    value_was_replaced(inserted, map, inserted.index_of(wanted))
+  }
+
+  lent
+}
+
+// The same for get_or_insert_by. If `first` is none, making the value fails.
+internal fn get_or_insert_by_lends_the_keys_value<K: MapKey, V: Owned + Copy>(
+  edit map: SpiralMap<K, V>,
+  key: K.View,
+  first: V?,
+  take later: V,
+) -> V {
+  spec was = old map
+  spec wanted = K.from_view(key)
+  claim if was.is_valid() { fails == (was.value_of(wanted) is none and first is none) }
+  claim if was.is_valid() and succeeds { identical(some(result), was.value_of(wanted) else first) }
+  claim if was.is_valid() and succeeds {
+    map.is_valid() and map.differs_only_at(was, wanted, some(later))
+  }
+
+  claim if fails { identical(map, was) }
+
+  proof if was.is_valid() { view_is_lawful<K>(key) }
+  edit place = map.get_or_insert_by(key, () => first else fail NoValue {})
+  spec inserted = map
+  lent = replace(edit place, later)
+  proof if was.is_valid() {
+    prove inserted.is_valid() and inserted.differs_only_at(was, wanted, some(lent))
+    value_was_replaced(inserted, map, inserted.index_of(wanted))
+  }
+
+  lent
+}
+
+internal data NoValue {}

@@ -1,0 +1,30 @@
+// This file is only here for its proofs. The map's claims are for keys that are lawful, and these
+// lemmas show that the usual ones are.
+import ./hashing { is_lawful }
+import ./short_text
+
+pub data Name { first: Text, age: u8? }
+
+pub proof fn integers_are_lawful() {
+  claim is_lawful<Int>() and is_lawful<u8>() and is_lawful<u32>() and is_lawful<u64>()
+}
+
+pub proof fn texts_are_lawful() {
+  claim every key: Text {
+    every other: Text {
+      if key.size <= 31 {
+        (short_text.ShortText.of(key) == short_text.ShortText.of(other)) == (key == other)
+      }
+    }
+  } by {
+    short_text.copies_match_as_texts_do(key, other)
+  }
+
+  claim is_lawful<Text>()
+}
+
+pub proof fn lists_and_records_are_lawful() {
+  claim is_lawful<List<u8>>()
+  claim is_lawful<(Int, Text)>()
+  claim is_lawful<Name>()
+}
