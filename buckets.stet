@@ -184,7 +184,6 @@ pub inline fn Buckets.renumber_at(edit self, spot: Spot, from: u32, to: u32) {
       @has_changed(old self, item, Item { ..item, entry: to })
     }
   } by {
-    lane_was_written(old self, self, spot.slot, no_link, spot.lane)
     cell_was_renumbered(old self, self, spot.slot, no_link, spot.lane, item, to)
   }
 
@@ -212,10 +211,14 @@ fn Buckets.search_and_renumber(edit self, position: Position, from: u32, to: u32
   claim if is_ready { @has_changed(old self, item, item_for(position, to)) }
 
   found = @find_entry(position, from)
+  prove if is_ready { found.item == item }
+  prove if is_ready {
+    @block(found.slot, found.link) == @chains().block(found.slot, found.link)
+  }
+
   @block(found.slot, found.link).renumber(found.lane, from, to)
   proof if is_ready {
     prove @chains().differs_only_in((old self).chains(), found.slot, found.link)
-    lane_was_written(old self, self, found.slot, found.link, found.lane)
     cell_was_renumbered(old self, self, found.slot, found.link, found.lane, item, to)
   }
 }
@@ -480,22 +483,25 @@ fn Buckets.release_overflow(edit self, slot: Size) -> Block {
   released = @overflow.swap_remove(gap - 1).block
   @ranks = proof_only(@ranks.without(gap))
   @slots.at(slot).set_next(released.next())
+  spec unlinked = @chains()
+  prove if is_ready { unlinked.is_release_of(was, slot, last) }
   if gap != last {
     owner = @overflow.at(gap - 1).owner
     var before = no_link
-    spec unlinked = @chains()
-    prove if is_ready { unlinked.is_release_of(was, slot, last) }
+    prove if is_ready { owner == was.overflow[last - 1].owner }
     while @block(owner, before).next() != last {
       invariant if is_ready { unlinked.has_block(owner, before) }
 
       before = @block(owner, before).next()
     }
 
-    proof if is_ready { one_block_links_to_the_last(was, unlinked, slot, before) }
     @block(owner, before).set_next(gap)
+    proof if is_ready {
+      prove @chains().has_same_other_blocks(unlinked, owner, before)
+      moved_block_was_relinked(was, unlinked, @chains(), slot, before)
+    }
   }
 
-  prove if is_ready { @chains().is_release_of(was, slot, gap) }
   proof if is_ready { block_was_released(was, @chains(), slot) }
   released
 }

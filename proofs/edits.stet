@@ -58,12 +58,16 @@ spec fn Chains.has_same_spots(self, before: Chains, found: Found) -> Bool {
 
 // Whether only the cells of one block can have changed.
 spec fn Chains.differs_only_in(self, before: Chains, slot: Size, link: Link) -> Bool {
+  @has_same_other_blocks(before, slot, link)
+    and @block(slot, link).next() == before.block(slot, link).next()
+}
+
+spec fn Chains.has_same_other_blocks(self, before: Chains, slot: Size, link: Link) -> Bool {
   @slots.size == before.slots.size
     and @overflow.size == before.overflow.size
     and @ranks == before.ranks
     and before.has_block(slot, link)
     and @has_block(slot, link)
-    and @block(slot, link).next() == before.block(slot, link).next()
     and (every each in 0..@slots.size {
       (each == slot and link == no_link) or @slots[each] == before.slots[each]
     })
@@ -301,22 +305,34 @@ spec fn is_relinked(block: Block, was: Block, next: Link) -> Bool {
   block.cells() == was.cells() and block.size() == was.size() and block.next() == next
 }
 
-proof fn one_block_links_to_the_last(was: Chains, now: Chains, slot: Size, link: Link) {
+// Only one block linked to the last, so changing that link finishes a release.
+proof fn moved_block_was_relinked(
+  was: Chains,
+  unlinked: Chains,
+  now: Chains,
+  slot: Size,
+  link: Link,
+) {
   spec last = was.overflow.size
 
   require was.is_linked(), slot < was.slots.size, 1 <= was.slots[slot].next() < last
-  require now.is_release_of(was, slot, Link(last))
+  require unlinked.is_release_of(was, slot, Link(last))
 
+  spec gap = was.slots[slot].next()
   spec owner = was.overflow[last - 1].owner
 
-  require now.has_block(owner, link), now.block(owner, link).next() == last
+  require now.has_same_other_blocks(unlinked, owner, link),
+    unlinked.block(owner, link).next() == last
+  require is_relinked(now.block(owner, link), unlinked.block(owner, link), gap)
 
-  claim every each in 0..now.slots.size {
-    if now.slots[each].next() == last { each == owner and link == no_link }
+  claim now.is_release_of(was, slot, gap)
+
+  prove every each in 0..now.slots.size {
+    if unlinked.slots[each].next() == last { each == owner and link == no_link }
   }
 
-  claim every k in 0..last - 1 {
-    if now.overflow[k].block.next() == last { link == k + 1 }
+  prove every k in 0..last - 1 {
+    if unlinked.overflow[k].block.next() == last { link == k + 1 }
   }
 }
 
@@ -443,11 +459,13 @@ proof fn cell_was_renumbered(
 
   require before.can_renumber(item, item.entry, to), before.is_at(slot, link, lane, item)
   require was is some(cell)
-    and after.has_swapped(before, slot, cell, cell.renumbered(item.entry, to))
-  require after.chains().is_packed()
+    and after.has_written(before, slot, link, lane, cell.renumbered(item.entry, to))
+  require after.chains().block(slot, link).size() == before.chains().block(slot, link).size()
 
   claim after.has_changed(before, item, Item { ..item, entry: to })
 
+  lane_was_written(before, after, slot, link, lane)
+  prove after.chains().is_packed()
   bucket = bucket_of(item.position, before.count())
   one_bucket_covers(item.position, bucket, before.count())
   block.masks_grow_with_the_level(level_of(before.count()), level_of(bucket))
