@@ -105,6 +105,8 @@ pub inline fn SpiralMap.put(edit self, take key: K, take value: V) -> ignorable 
     identical(result, was.value_of(key)) and @differs_only_at(was, key, some(value))
   }
 
+  claim if was.is_valid() { @has_stepped_as_due(was) }
+
   home = @home(key)
   if @find_key(key, home) is some(index) {
     replaced = replace(edit @entries.at(index).value, value)
@@ -144,6 +146,8 @@ pub inline fn SpiralMap.remove(edit self, key: K.View) -> ignorable V? {
   claim if was.is_valid() {
     identical(result, was.value_of(wanted)) and @differs_only_at(was, wanted, none)
   }
+
+  claim if was.is_valid() { @has_stepped_as_due(was) }
 
   proof if was.is_valid() { view_is_lawful<K>(key) }
   home = @home(key)
@@ -334,6 +338,7 @@ inline fn SpiralMap.add(edit self, home: Home, take entry: Entry<K, V>) -> u32 {
     @is_valid() and @differs_only_at(was, entry.key, some(entry.value))
   }
 
+  claim if is_ready { @has_stepped_as_due(was) }
   claim identical(@entries.items(), was.entries.items() + [entry]) and result == was.size
 
   index = u32.of(@size) else panic("a SpiralMap holds at most 2^32 keys")
@@ -366,7 +371,8 @@ inline fn SpiralMap.add(edit self, home: Home, take entry: Entry<K, V>) -> u32 {
 inline fn SpiralMap.remove_cell(edit self, found: Found) -> u32 {
   spec was = old self
   spec is_ready = was.is_valid() and was.buckets.holds(found)
-  claim result == found.entry and identical(@entries, was.entries)
+  claim result == found.entry and identical(self, SpiralMap { ..was, buckets: @buckets })
+  claim if is_ready { @bucket_count() == was.bucket_count() }
   claim if is_ready { result < @size and @is_valid_but_for(result) }
 
   @buckets.remove(found)
@@ -376,6 +382,7 @@ inline fn SpiralMap.remove_cell(edit self, found: Found) -> u32 {
 inline fn SpiralMap.remove_entry(edit self, index: u32) -> V {
   spec was = old self
   spec is_ready = index < was.size and was.is_valid_but_for(index)
+  claim if is_ready { @has_stepped_as_due(was) }
   claim if is_ready {
     @is_valid() and @differs_only_at(was, was.key_list()[index], none)
   }
@@ -475,4 +482,15 @@ pub spec fn SpiralMap.differs_only_at(self, before: SpiralMap<K, V>, key: K, val
     and every other: K {
       identical(other, key) or identical(@value_of(other), before.value_of(other))
     }
+}
+
+// Whether the table has taken, and counted, the one step that its new size called for, or else
+// none.
+pub spec fn SpiralMap.has_stepped_as_due(self, before: SpiralMap<K, V>) -> Bool {
+  grown = Int(@loads.should_grow(@size, before.buckets.count()))
+  shrunk = Int(@loads.should_shrink(@size, before.buckets.count()))
+  @loads == before.loads
+    and @bucket_count() == before.bucket_count() + grown - shrunk
+    and @steps.grown == before.steps.grown + grown
+    and @steps.shrunk == before.steps.shrunk + shrunk
 }

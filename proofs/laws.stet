@@ -1,5 +1,5 @@
-// Claims about the methods that lend a value, which can't have claims of their own. Each function
-// here makes the real calls, and nothing else calls it.
+// Claims about several calls, and about the methods that lend a value, which can't have claims of
+// their own. Each function here makes the real calls, and nothing calls it.
 
 part of spiral
 
@@ -50,6 +50,8 @@ internal fn get_or_insert_lends_the_keys_value<K: MapKey, V: Owned>(
     map.is_valid() and map.differs_only_at(was, wanted, some(later))
   }
 
+  claim if was.is_valid() { map.has_stepped_as_due(was) }
+
   proof if was.is_valid() { view_is_lawful<K>(key) }
   edit place = map.get_or_insert(key, first)
   spec inserted = map
@@ -79,6 +81,8 @@ internal fn get_or_insert_by_lends_the_keys_value<K: MapKey, V: Owned + Copy>(
 
   claim if fails { identical(map, was) }
 
+  claim if was.is_valid() { map.has_stepped_as_due(was) }
+
   proof if was.is_valid() { view_is_lawful<K>(key) }
   edit place = map.get_or_insert_by(key, () => first else fail NoValue {})
   spec inserted = map
@@ -92,3 +96,47 @@ internal fn get_or_insert_by_lends_the_keys_value<K: MapKey, V: Owned + Copy>(
 }
 
 internal data NoValue {}
+
+// However often a key is added and removed, the table takes at most one step in all.
+internal fn going_back_and_forth_does_not_seesaw<K: MapKey>(
+  edit map: SpiralMap<K, Int>,
+  key: K.View,
+  rounds: Size,
+) {
+  spec was = old map
+  spec steps = was.steps.grown + was.steps.shrunk
+  claim if was.is_valid() { map.steps.grown + map.steps.shrunk <= steps + 1 }
+  claim if was.is_valid() { (map.bucket_count() - was.bucket_count()).abs() <= 1 }
+
+  for round in 0..rounds {
+    invariant if was.is_valid() {
+      map.is_valid() and map.steps.grown + map.steps.shrunk <= steps + min(round, 1)
+    }
+
+    invariant if was.is_valid() {
+      (map.bucket_count() - was.bucket_count()).abs() <= min(round, 1)
+    }
+
+    invariant if was.is_valid() and round > 0 {
+      map.lacks(K.from_view(key)) and map.size + 1 <= Int(map.loads.grow_above) * map.bucket_count()
+    }
+
+    map.put(K.from_view(key), round)
+    map.remove(key)
+  }
+}
+
+// A map has as many buckets as its thresholds allow, and little room beyond what it uses.
+internal proof fn size_bounds_the_table<K: MapKey, V: Owned>(map: SpiralMap<K, V>) {
+  require map.is_valid()
+
+  claim map.size <= Int(map.loads.grow_above) * map.bucket_count()
+  claim map.bucket_count() == 1 or map.size > Int(map.loads.shrink_at) * (map.bucket_count() - 1)
+
+  spec memory = map.memory()
+  claim memory.entry_capacity < map.size + 1536
+  claim memory.bucket_bytes
+    < 64 * (map.bucket_count() + 1536)
+      + 68 * (memory.overflow_blocks + 1536)
+      + 32 * (map.size + 1536)
+}
