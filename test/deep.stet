@@ -1,0 +1,53 @@
+// Takes a map past 2^23 buckets and back. From there on a cell has no middle bits, and a block
+// splits by its tags. This needs about 800 MB.
+import spiral { Hash, Loads, SpiralMap }
+
+const first_deep_count = 1 << 23
+
+data Broken { rule: Text }
+
+fn check(holds: Bool, rule: Str) {
+  if not holds { fail Broken { rule } }
+}
+
+// Of each 1,024 keys, 16 share a hash, so that the steps move overflow blocks too.
+data Id { number: u32 }
+
+Id is Hash {
+  fn hash(self, state: u64) -> u64 {
+    (if @number % 1024 < 16 { @number & ~1023 } else { @number }).hash(state)
+  }
+}
+
+fn id(number: Int) -> Id { Id { number: u32(number) } }
+
+// The map should have the keys from `from` up to `to`, and none of those around them.
+fn check_keys(map: SpiralMap<Id, u32>, from: Int, to: Int) {
+  check(map.size == to - from, "the size is right")
+  for n in from..to { check(map.get(id(n)) == u32(n), "every key is found") }
+  for n in max(from - 100_000, 0)..from { check(not map.has(id(n)), "a removed key is gone") }
+  for n in to..to + 100_000 { check(not map.has(id(n)), "no other key is found") }
+}
+
+fn main() {
+  // These thresholds reach the most buckets with the fewest keys.
+  var map = SpiralMap<Id, u32>.new(Loads { grow_above: 2, shrink_at: 1 })
+  most_buckets = first_deep_count + first_deep_count / 16
+  keys = 2 * most_buckets
+  for n in 0..keys {
+    check(map.put(id(n), u32(n)) is none, "a new key has no value")
+  }
+
+  check(map.bucket_count() == most_buckets, "the table grows past 2^23 buckets")
+  check(map.memory().overflow_blocks > 10_000, "some of its buckets overflow")
+  check_keys(map, 0, keys)
+
+  fewest_buckets = first_deep_count - first_deep_count / 16
+  removals = keys - fewest_buckets
+  for n in 0..removals {
+    check(map.remove(id(n)) == u32(n), "keys are found while it shrinks")
+  }
+
+  check(map.bucket_count() == fewest_buckets, "the table shrinks back below 2^23 buckets")
+  check_keys(map, removals, keys)
+}
