@@ -190,6 +190,7 @@ pub fn SpiralMap.retain<K, V, E>(edit self, keep: fn(K, edit V) -> Bool fails E)
 // Removes every key, and gives back all the memory that a new map wouldn't have.
 pub fn SpiralMap.clear(edit self) {
   claim @size == 0 and every key: K { @value_of(key) is none }
+  claim @loads == old @loads and @seed == old @seed and @steps == Steps {}
 
   self = SpiralMap.new(@loads, @seed)
 }

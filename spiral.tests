@@ -157,6 +157,46 @@ test "maps are equal when their entries are, and a copy is independent" {
   expect changed != a and a != changed
 }
 
+test "maps that differ in any one entry aren't equal" {
+  var a = SpiralMap<Int, Int>.new()
+  for n in 0..100 { a.put(n, n) }
+  for n in 0..100 {
+    var b = copy a
+    b.put(n, -1)
+    expect a != b and b != a
+    b.remove(n)
+    b.put(-1, n)
+    expect a != b and b != a
+  }
+}
+
+test "retain visits each entry once, from last to first, however many it removes" {
+  factor = each(1, 2, 50)
+  var map = SpiralMap<Int, Int>.new(), visited = List<Int>()
+  for n in 0..2500 { map.put(n, n) }
+  map.retain((key, edit _) => {
+    visited.push(key)
+    key % factor != 0
+  })
+
+  expect visited == List.filled_by(2500, n => 2499 - n)
+  expect map.keys().sorted() == visited.reversed().filter(key => key % factor != 0)
+}
+
+test "a cleared map is as good as a new one with the same thresholds and seed" {
+  loads = Loads { grow_above: 20, shrink_at: 9 }
+  var cleared = SpiralMap<Text, Int>.new(loads, 7), fresh = SpiralMap<Text, Int>.new(loads, 7)
+  for n in 0..2000 { cleared.put("{n}", n) }
+  cleared.clear()
+  expect cleared.steps == Steps {} and cleared.memory() == fresh.memory()
+  for n in 0..500 {
+    cleared.put("{n}", n)
+    fresh.put("{n}", n)
+  }
+
+  expect cleared.steps == fresh.steps and cleared.probes() == fresh.probes()
+}
+
 unique type Ticket { number: Int }
 
 test "a value needn't be one that can be copied" {

@@ -83,6 +83,9 @@ fn Pair.drop_multiples(edit self, factor: Int) {
 
 fn Pair.expect_same(self) {
   expect @map.keys() == @plain.entries.keys() and @map.values() == @plain.entries.values()
+  var listed = List<(K, Int)>()
+  for (key, value) in @map.iter() { listed.push((key, value)) }
+  expect listed == @plain.entries.map((key, value) => (key, value))
   expect @map.bucket_count() == @plain.bucket_count and @map.steps == @plain.steps
   expect @map.probes() == @plain.probes()
   expect @map.memory().overflow_blocks == @plain.chains().sum(chain => chain.size - 1)
