@@ -110,8 +110,6 @@ proof fn curves_differ_by_rounding(hash: u64) {
   scaled_rounding(x * Int(added_weight), x)
   scaled_rounding(x * (one - 1 - x), weight)
   scaled_rounding(x * inner, x)
-  mul_monotonic(x, one, weight)
-  mul_nonnegative(x, weight)
 }
 
 // Rounding a product down, and then multiplying it by a fraction, loses less than a unit.

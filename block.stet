@@ -175,8 +175,6 @@ inline fn lanes_where(count: Size, holds: fn(Int) -> Bool) -> u32 {
 
   var lanes: u32 = 0
   for lane in 0..count {
-    invariant every each in 0..32 { has_bit32(lanes, each) == (each < lane and holds(each)) }
-
     lanes |= if holds(lane) { u32(1) << lane } else { 0 }
   }
 

@@ -287,14 +287,11 @@ fn Buckets.remove_from_chain(edit self, found: Found) {
     @has_lost(old self, found, newest) and @chains().slots[found.slot].next() == newest
   }
 
-  prove if is_ready { @linked(newest) == @chains().block(found.slot, newest) }
   if @linked(newest).size() == 0 {
     _empty = @release_overflow(found.slot)
     proof if is_ready {
       empty_block_was_released(old self, lighter, self, found, _empty)
     }
-  } else {
-    prove if is_ready { @chains().is_packed() }
   }
 }
 
@@ -365,7 +362,6 @@ inline fn Buckets.unsplit_chain(edit self, slot: Size) {
   level = @turn.level()
   var link = no_link
   loop {
-    invariant @count() == (old self).count()
     invariant if is_ready {
       @has_same_shape(old self) and @chains().is_unsplit_up_to(was, slot, link, level)
     }
@@ -396,10 +392,8 @@ inline fn Buckets.add_blocks(edit self, blocks: [Block], bucket: Bucket) -> Size
 
   var added = 0
   for done, block in blocks {
-    invariant @count() == was.count()
     invariant if is_ready { @has_gained(was, blocks[..done], bucket) }
 
-    proof one_more_block(blocks, done, bucket)
     added += @add_cells(block, bucket)
   }
 
@@ -451,12 +445,10 @@ inline fn Buckets.take_overflow(edit self, slot: Size) -> List<Block> {
 
   var blocks = List<Block>()
   while @slots.at(slot).next() != no_link {
-    invariant @count() == (old self).count()
     invariant if is_ready { @has_given_up(old self, slot, blocks) }
 
     spec before = self
     spec taken = blocks
-    prove if is_ready { @chains().is_packed_but(@chains().slots[slot].next()) }
     blocks.push(@release_overflow(slot))
     proof if is_ready {
       one_more_was_given_up(old self, before, self, slot, taken, blocks[taken.size])

@@ -46,6 +46,7 @@ pub proof fn copies_match_as_texts_do(a: [u8], b: [u8]) {
 
   claim (ShortText.of(a) == ShortText.of(b)) == (a == b)
 
+  // Equal copies have the same size, and between them their words cover every byte.
   if ShortText.of(a) == ShortText.of(b) {
     size = a.size
     prove b.size == size

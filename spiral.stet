@@ -359,7 +359,6 @@ inline fn SpiralMap.add(edit self, home: Home, take entry: Entry<K, V>) -> u32 {
     step_keeps_the_cells(unstepped, @buckets, @key_list(), @seed)
     loads.one_step_settles_an_insert(@loads, index, unstepped.count())
     entry_was_appended(was, self, old entry)
-    prove @loads.is_settled(@size, @buckets.count())
     prove if @last_cell is some(spot) {
       @buckets.holds_at(spot, item_of(@key_list()[index], @seed, index))
     }
@@ -446,8 +445,6 @@ fn SpiralMap.remove_batch(edit self, edit batch: Batch) {
   }
 
   for n in 0..batch.size {
-    invariant if (old self).is_valid() { @is_valid() }
-
     _ = @remove_entry(@remove_cell(@buckets.find_entry(positions[n], batch.indexes[n])))
   }
 

@@ -9,8 +9,6 @@ proof fn cells_read_back(position: Position, entry: u32, bucket: Bucket) {
     Cell { tag: tag_of(position), word: u32.wrap(u64(position & ~511) << level) | entry }.item(
       bucket
     ) == item_for(position, entry)
-  } by {
-    cases level
   }
 }
 
@@ -34,7 +32,6 @@ pub proof fn halves_share_the_items(
     }) == 0
   }
 
-  halves_cover_the_bucket(bucket, item.position)
   prove every lane in 0..block_cells {
     Int(stands_for(even.cells()[lane], 2 * bucket, item))
           + Int(stands_for(odd.cells()[lane], 2 * bucket + 1, item))
@@ -87,19 +84,13 @@ proof fn split_keeps_a_cell(cell: Cell, bucket: Bucket) {
   spec level = level_of(bucket)
   spec half = 2 * bucket + Int(is_odd(cell, level))
   claim deeper(cell, level).item(half) == cell.item(bucket) by { cases level }
-  claim if covers(bucket, cell.item(bucket).position) {
-    covers(half, cell.item(bucket).position)
-  } by {
-    cases level
-  }
+  claim if covers(bucket, cell.item(bucket).position) { covers(half, cell.item(bucket).position) }
 }
 
 pub proof fn halves_cover_the_bucket(bucket: Bucket, position: Position) {
   require bucket < address.max_buckets
   claim Int(covers(bucket, position))
-      == Int(covers(2 * bucket, position)) + Int(covers(2 * bucket + 1, position)) by {
-    cases level_of(bucket)
-  }
+    == Int(covers(2 * bucket, position)) + Int(covers(2 * bucket + 1, position))
 }
 
 proof fn masks_divide(used: u32, odd: u32) {
@@ -165,8 +156,6 @@ proof fn unsplit_keeps_a_cell(cell: Cell, bucket: Bucket) {
   spec level = level_of(bucket)
   claim if cell.item(2 * bucket).entry <= entry_mask(level) {
     shallower(cell, level).item(bucket) == cell.item(2 * bucket)
-  } by {
-    cases level
   }
 }
 
@@ -205,9 +194,7 @@ pub proof fn renumbering_keeps_the_position(cell: Cell, bucket: Bucket, to: u32)
   require to <= entry_mask(level_of(bucket))
 
   spec item = cell.item(bucket)
-  claim cell.renumbered(item.entry, to).item(bucket) == Item { ..item, entry: to } by {
-    cases level_of(bucket)
-  }
+  claim cell.renumbered(item.entry, to).item(bucket) == Item { ..item, entry: to }
 }
 
 pub proof fn masks_grow_with_the_level(low: Level, high: Level) {
@@ -243,6 +230,4 @@ pub proof fn cell_was_popped(before: Block, after: Block, cell: Cell, bucket: Bu
 
   claim before.count(bucket, popped) > 0
   claim item_for(popped.position, cell.entry(entry_mask(level_of(bucket)))) == popped
-
-  lane_changes_the_counts(before, after, lane)
 }

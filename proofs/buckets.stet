@@ -142,12 +142,9 @@ proof fn lone_block_decides(buckets: Buckets, home: Home, block: Block) {
 
   if block.candidates(home.position) == 0 and block.next() == no_link {
     every_item_has_a_candidate(buckets, home)
-    zero_has_no_bits()
     prove every link: Link {
       if buckets.chains().has_block(home.slot, link) { link == no_link }
     }
-
-    prove every lane in 0..block_cells { not buckets.is_candidate(home, no_link, lane) }
   }
 }
 
@@ -167,7 +164,6 @@ proof fn block_was_searched(buckets: Buckets, home: Home, link: Link, is_wanted:
 
   chains = buckets.chains()
   no_block_is_skipped(chains, home.slot, link)
-  zero_has_no_bits()
   if next == no_link {
     prove every seen: Link {
       every lane in 0..block_cells {

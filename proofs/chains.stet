@@ -137,11 +137,6 @@ proof fn block_is_counted(chains: Chains, slot: Int, link: Int, bucket: Bucket, 
   require chains.has_block(slot, link)
 
   claim chains.block(slot, link).count(bucket, item) <= chains.count(slot, bucket, item)
-
-  unfold chains.count(slot, bucket, item)
-  if link != 0 {
-    sum_without(chains.overflow, link - 1, each => each.count(slot, bucket, item))
-  }
 }
 
 // Names a block that has one of the cells which a chain counts.

@@ -93,9 +93,7 @@ proof fn block_was_rewritten(before: Chains, after: Chains, slot: Size, link: Li
     }
   }
 
-  if link == no_link {
-    prove after.overflow == before.overflow
-  } else {
+  if link != no_link {
     prove after.overflow == before.overflow.with_item_at(link - 1, after.overflow[link - 1])
   }
 }
@@ -354,7 +352,6 @@ proof fn block_was_released(was: Chains, now: Chains, slot: Size) {
     }
   } by {
     rest = was.overflow.swap_removed(gap - 1)
-    sum_swapped_out(was.overflow, gap - 1, other => other.count(each, bucket, item))
     same_counts_add_up(now.overflow, rest, each, bucket, bucket, item)
   }
 }

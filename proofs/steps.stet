@@ -15,21 +15,6 @@ spec fn Buckets.has_gained(self, before: Buckets, blocks: [Block], bucket: Bucke
   }
 }
 
-proof fn one_more_block(blocks: [Block], at: Int, bucket: Bucket) {
-  require 0 <= at < blocks.size
-
-  claim every item: Item {
-    count_among(blocks[..at + 1], bucket, item)
-      == count_among(blocks[..at], bucket, item) + blocks[at].count(bucket, item)
-  }
-
-  claim every item: Item {
-    blocks[at].count(bucket, item) <= count_among(blocks, bucket, item)
-  } by {
-    sum_without(blocks, at, block => block.count(bucket, item))
-  }
-}
-
 proof fn one_more_was_given_up(
   first: Buckets,
   before: Buckets,
@@ -136,8 +121,6 @@ proof fn overflow_was_taken(before: Buckets, after: Buckets, bucket: Bucket, blo
   slot_is_its_own(bucket, count)
   prove every item: Item {
     0 <= count_among(blocks, bucket, item) <= before.count_in(bucket, item)
-  } by {
-    prove after.count_in(bucket, item) >= 0
   }
 
   prove all_fit(blocks, bucket, count)
@@ -165,7 +148,6 @@ proof fn bucket_was_split(first: Buckets, before: Buckets, after: Buckets, block
 
   overflow_was_taken(first, before, retired, blocks)
   split_keeps_the_chains(was, now, retired)
-  block.masks_grow_with_the_level(level_of(retired), level_of(retired + 1))
   prove every bucket: Bucket {
     every item: Item {
       if retired < bucket < 2 * retired + 2 and now.count(slot_of(bucket), bucket, item) > 0 {
@@ -176,13 +158,10 @@ proof fn bucket_was_split(first: Buckets, before: Buckets, after: Buckets, block
     count_after_split(was, now, retired, bucket, item)
   }
 
-  prove now.is_placed(retired + 1)
   prove every item: Item { after.count_of(item) == before.count_of(item) } by {
     bucket = bucket_of(item.position, retired + 1)
     address.growth_empties_one_bucket(item.position, retired)
     one_bucket_covers(item.position, bucket, retired + 1)
-    one_bucket_covers(item.position, retired, retired)
-    block.halves_cover_the_bucket(retired, item.position)
     count_after_split(was, now, retired, bucket, item)
   }
 }
@@ -209,18 +188,7 @@ proof fn only_the_retired_bucket_moved(before: Buckets, after: Buckets) {
       == before.count_in(retired, item)
   } by {
     item_is_in_one_bucket(before, retired, item)
-    item_is_in_one_bucket(after, 2 * retired, item)
-    item_is_in_one_bucket(after, 2 * retired + 1, item)
     block.halves_cover_the_bucket(retired, item.position)
-  }
-
-  prove every item: Item {
-    every bucket in retired + 1..2 * retired {
-      after.count_in(bucket, item) == before.count_in(bucket, item)
-    }
-  } by {
-    item_is_in_one_bucket(before, bucket, item)
-    item_is_in_one_bucket(after, bucket, item)
   }
 }
 
@@ -276,7 +244,6 @@ proof fn one_more_was_unsplit(
   claim after.is_unsplit_up_to(first, slot, if next == no_link { none } else { some(next) }, level)
 
   prove before.block(slot, link) == first.block(slot, link)
-  no_block_is_skipped(first, slot, link)
 }
 
 // Whether the last slot is gone, and nothing else has changed.
@@ -350,10 +317,6 @@ proof fn count_after_unsplit(
     prove now.block(slot, 0).count(merged, item) == was.block(slot, 0).count(2 * merged, item)
     prove every k in 0..was.overflow.size {
       now.overflow[k].count(slot, merged, item) == was.overflow[k].count(slot, 2 * merged, item)
-    } by {
-      prove if was.has_block(slot, k + 1) {
-        now.block(slot, k + 1).count(merged, item) == was.block(slot, k + 1).count(2 * merged, item)
-      }
     }
   } else {
     address.slots_are_not_shared(merged, bucket, merged)
@@ -460,5 +423,4 @@ proof fn count_after_merge(
   count_after_unsplit(popped.chains(), after.chains(), merged, bucket, item)
   prove popped.chains().count(slot_of(bucket), old_bucket, item)
     == before.count_in(old_bucket, item)
-  item_is_in_one_bucket(before, old_bucket, item)
 }
