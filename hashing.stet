@@ -15,7 +15,8 @@ pub trait Hash reads {
 
 // A type that a SpiralMap can have as its key, which is any that has a Hash and owns its contents.
 // It's looked up by its View, so that a Str can find a Text and a slice can find a List without
-// being copied. Any other type is its own View.
+// being copied. Any other type is its own View. A View has to hash as the key that from_view makes
+// of it does, and match only that key.
 pub trait MapKey: Hash + Key + Copy + Owned {
   type View: Hash
   matches(self, view: Self.View) -> Bool uses nothing

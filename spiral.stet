@@ -453,6 +453,8 @@ fn SpiralMap.remove_batch(edit self, edit batch: Batch) {
 
 // The claims are written in these terms, which are never compiled.
 
+// The keys are lawful and distinct, each entry has one cell in a valid table, and the table is
+// within its thresholds.
 pub spec fn SpiralMap.is_valid(self) -> Bool { @is_valid_but_for(none) }
 
 // A key's value, as a search of all the entries would find it.
