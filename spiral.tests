@@ -1,3 +1,5 @@
+import sim
+
 test "it's an ordinary map" {
   var ages = SpiralMap<Text, Int>.new()
   expect ages.is_empty() and ages.get("Ann") is none and ages.remove("Ann") is none
@@ -293,6 +295,18 @@ test "the copies of Text keys are counted as memory, and given back" {
     == Memory { pages: 3, overflow_blocks: 0, bucket_bytes: 4 * 64 + 8 * 32, entry_capacity: 8 }
   map.retain((_, edit _) => false)
   expect map.memory().bucket_bytes == 4 * 64 + 4 * 32
+}
+
+test "a copy that gains a key takes no more memory than it reports" {
+  var original = SpiralMap<Int, Int>.new(), copied = SpiralMap<Int, Int>.new()
+  for n in 0..1020 { original.put(n, n) }
+  requested = sim.bytes_allocated(() => {
+    copied = copy original
+    copied.put(-1, 0)
+  })
+
+  // memory() leaves out the lists of the pages.
+  expect original.size == 1020 and requested < copied.memory().bytes(16) + 500
 }
 
 // This line gives only the members that it has to.
