@@ -21,8 +21,9 @@
 - The buckets, the overflow blocks, the entries and the copies of Text keys each keep up to a page
   and a half of free room, so that going back and forth at a page's edge doesn't keep allocating. A
   first page starts with room for 4 items, and doubles or halves.
-- `memory()` counts the room that the map asked for. In a copy of a map, the last page of each kind
-  may really have more or less. Its `pages` and `bucket_bytes` include the copies of Text keys.
+- `memory()` counts the room that the map asked for. A copy of a map may have less, since it only
+  asks for a page's free room when it first adds to that page. `pages` and `bucket_bytes` include
+  the copies of Text keys.
 - `retain` visits the entries from last to first. If its closure fails, the removals so far stand.
   It frees the entries that it removes up to 32 at a time, and all of them before it ends.
 - `clear` keeps the thresholds and the seed, and sets the counts of steps back to 0.

@@ -71,8 +71,12 @@ pub inline fn Pages.push(edit self, take item: T) {
     @pages.size == old @pages.size + 1 and every page in old @pages { page.size == page_size }
   }
 
-  if @size == @capacity { @request_room() }
-  @pages[@size >> page_bits].push(item)
+  if @size == @capacity { @add_room() }
+
+  // A page is given its room here, since a copy's pages come with none to spare.
+  edit page = @pages[@size >> page_bits]
+  page.reserve_exact(min(@capacity, page_size) - page.size)
+  page.push(item)
   @size += 1
 }
 
@@ -99,12 +103,11 @@ pub inline fn Pages.swap_remove(edit self, index: Size) -> T {
   if index == @size { last } else { replace(edit @at(index), last) }
 }
 
-fn Pages.request_room(edit self) {
+fn Pages.add_room(edit self) {
   proved require @size == @capacity
 
   more = @capacity.clamp(least_capacity, page_size)
   if @capacity == 0 or @capacity >= page_size { @pages.push([]) }
-  @pages[@pages.size - 1].reserve_exact(more)
   @most_pages = max(@most_pages, @pages.size)
   @capacity += more
 }
