@@ -217,6 +217,18 @@ test "a slice finds a List, and a tuple is a key too" {
   expect pairs.get(("a", 2)) == 1 and pairs.get(("a", 3)) is none
 }
 
+data Booking { room: Int, start: Moment, length: Duration }
+
+test "a time can be a key, or a part of one" {
+  var bookings = SpiralMap<Booking, Int>.new(), deadlines = SpiralMap<MonotonicTime, Int>.new()
+  booking = Booking { room: 1, start: Moment.epoch(), length: 1h }
+  bookings.put(booking, 7)
+  expect bookings.get(booking) == 7 and not bookings.has(Booking { ..booking, length: 2h })
+  deadlines.put(MonotonicTime.distant_future(), 7)
+  expect deadlines.get(MonotonicTime.distant_future()) == 7
+  expect not deadlines.has(MonotonicTime.distant_past())
+}
+
 test "the statistics of a small map, worked out by hand" {
   var map = SpiralMap<Clashing, Int>.new()
   expect map.probes() == Probes { hit: 0.0, miss: 1.0, worst: 1 }
