@@ -59,6 +59,21 @@ test "every part of a key counts, and so does their order" {
   ])
 }
 
+fn are_distinct_keys<K: MapKey>(keys: [K]) -> Bool { are_distinct(keys) }
+
+test "each of the prelude's other kinds of value can be a key, to its last digit" (n: i32) {
+  (length, next) = (Int(n) * 1us, (Int(n) + 1) * 1us)
+  start = MonotonicTime.distant_past() + 24h
+  expect are_distinct_keys([length, next])
+  expect are_distinct_keys([Moment.epoch() + length, Moment.epoch() + next])
+  expect are_distinct_keys([start + length, start + next, MonotonicTime.distant_future()])
+  expect are_distinct_keys<Size>([0, 1]) and are_distinct_keys<SafeInt>([0, 1])
+  expect are_distinct_keys<Ascii>([0, 1]) and are_distinct_keys<Char>(['a', 'b'])
+  expect are_distinct_keys([Box.of(0), Box.of(1)])
+  expect are_distinct_keys([Frozen.of(0), Frozen.of(1)])
+  expect are_distinct_keys([()]) and are_distinct_keys<Round>([:up, :down])
+}
+
 test "the seed changes the hash" (label: Label) {
   expect Hash.hash(label, 1) != Hash.hash(label, 2)
 }
