@@ -1,5 +1,5 @@
-// Hashes keys. Numbers, text, lists and optionals work as they are, and so do tuples, variants and
-// `data` records that are made of those.
+// Hashes keys. Integers, text, times, lists and optionals work as they are, and so do tuples,
+// variants and `data` records that are made of those.
 //
 // Careful: the hash is quick and not cryptographic. If an attacker chooses the keys, give the key's
 // type a line of its own that calls std's siphash.
@@ -153,6 +153,19 @@ i128 is Hash {
   fn hash(self, state: u64) -> u64 {
     mix_word(u64.wrap(self >> 64), mix_word(u64.wrap(self), state))
   }
+}
+
+// The times don't fit the block for wrappers, and a caller isn't allowed to give them lines.
+Duration is Hash {
+  fn hash(self, state: u64) -> u64 { @micros().hash(state) }
+}
+
+Moment is Hash {
+  fn hash(self, state: u64) -> u64 { @micros().hash(state) }
+}
+
+MonotonicTime is Hash {
+  fn hash(self, state: u64) -> u64 { (self - MonotonicTime.distant_past()).hash(state) }
 }
 
 every Index is Hash {
