@@ -7,7 +7,7 @@
 
 pub module
 
-part proofs/spiral, proofs/laws
+part proofs/spiral, proofs/retain, proofs/laws
 
 import ./address { Position, quick_position_of }
 import ./block { Item, item_for }
@@ -165,26 +165,48 @@ pub inline fn SpiralMap.remove(edit self, key: K.View) -> ignorable V? {
 // Calls `keep` once for each entry, and removes those for which it returns false. It may edit the
 // values. Like `remove`, this changes the order.
 pub fn SpiralMap.retain<K, V, E>(edit self, keep: fn(K, edit V) -> Bool fails E) fails E {
+  spec was = old self
+
+  // What `keep` has left of each entry's value. A claim can't call a closure that edits, so the
+  // rule that the map ends up with just these is stated by a `prove` at each exit.
+  spec var left = was.entries.items().map(entry => some(entry.value))
+
   // Going backward, the entry that fills a gap is one that has already been kept.
   var batch = Batch {}
   for index in reverse 0..@size {
-    invariant if (old self).is_valid() { @is_valid() }
+    invariant left.size == was.entries.size
+    invariant if was.is_valid() { @is_valid() }
+    invariant if was.is_valid() { @is_sifted_from(index, was, batch, left) }
 
     spec before = self
+    spec (old_batch, old_left) = (batch, left)
     edit entry = @entries.at(index)
+
+    // Each entry is offered once, as it was, from last to first.
+    prove if was.is_valid() { identical(entry, was.entries.items()[index]) }
     is_kept = keep(entry.key, edit entry.value) catch e {
-      proof if before.is_valid() { value_was_replaced(before, self, index) }
+      spec left = @with_answer(left, index, true)
+      proof if was.is_valid() {
+        entry_was_sifted(was, before, self, index, old_batch, batch, old_left, left)
+      }
+
       @remove_batch(edit batch)
+      prove if was.is_valid() { @has_values(was, left) }  // The answers so far stand.
       fail e
     }
 
-    proof if before.is_valid() { value_was_replaced(before, self, index) }
+    spec left = @with_answer(left, index, is_kept)
     batch.indexes[batch.size] = u32(index)
     batch.size += Int(not is_kept)
+    proof if was.is_valid() {
+      entry_was_sifted(was, before, self, index, old_batch, batch, old_left, left)
+    }
+
     if batch.size == batch_size { @remove_batch(edit batch) }
   }
 
   @remove_batch(edit batch)
+  prove if was.is_valid() { @has_values(was, left) }  // Just the refused keys have gone.
 }
 
 // Removes every key, and gives back all the memory that a new map wouldn't have.
@@ -435,7 +457,11 @@ const batch_size = 32
 // Asks for all the buckets that the removals will read before it makes any, so that the waits for
 // memory overlap.
 fn SpiralMap.remove_batch(edit self, edit batch: Batch) {
-  claim if (old self).is_valid() { @is_valid() }
+  spec was = old self
+  spec is_ready = was.is_valid() and (old batch).is_between(0, was.size)
+  claim batch.size == 0
+  claim if was.is_valid() { @is_valid() }
+  claim if is_ready { @has_removed(was, old batch, old batch.size) }
 
   var positions = [Position(0); batch_size]
   for n in 0..batch.size {
@@ -445,6 +471,9 @@ fn SpiralMap.remove_batch(edit self, edit batch: Batch) {
   }
 
   for n in 0..batch.size {
+    invariant if was.is_valid() { @is_valid() }
+    invariant if is_ready { @has_removed(was, batch, n) }
+
     _ = @remove_entry(@remove_cell(@buckets.find_entry(positions[n], batch.indexes[n])))
   }
 
