@@ -105,7 +105,7 @@ pub inline fn SpiralMap.put(edit self, take key: K, take value: V) -> ignorable 
     identical(result, was.value_of(key)) and @differs_only_at(was, key, some(value))
   }
 
-  claim if was.is_valid() { @has_stepped_as_due(was) }
+  claim if was.is_valid() { @has_stepped_as_due(was) and @has_put_in_order(was, key) }
 
   home = @home(key)
   if @find_key(key, home) is some(index) {
@@ -147,7 +147,9 @@ pub inline fn SpiralMap.remove(edit self, key: K.View) -> ignorable V? {
     identical(result, was.value_of(wanted)) and @differs_only_at(was, wanted, none)
   }
 
-  claim if was.is_valid() { @has_stepped_as_due(was) }
+  claim if was.is_valid() {
+    @has_stepped_as_due(was) and @has_removed_in_order(was, wanted)
+  }
 
   proof if was.is_valid() { view_is_lawful<K>(key) }
   home = @home(key)
@@ -218,11 +220,23 @@ pub fn SpiralMap.clear(edit self) {
 }
 
 // Goes through the entries without copying them, as in "for (key, value) in map.iter()".
-pub fn SpiralMap.iter(self) -> Iter<K, V> { Iter { entries: @entries, index: 0 } }
+pub fn SpiralMap.iter(self) -> Iter<K, V> {
+  claim identical(result.remaining(), @entries.items())
 
-pub fn SpiralMap.keys(self) -> List<K> { List.filled_by(@size, index => @entries.at(index).key) }
+  Iter { entries: @entries, index: 0 }
+}
+
+pub fn SpiralMap.keys(self) -> List<K> {
+  claim if @is_valid() { identical(result, @key_list()) }
+
+  List.filled_by(@size, index => @entries.at(index).key)
+}
 
 pub fn SpiralMap.values<K, V: Copy>(self) -> List<V> {
+  claim if @is_valid() {
+    identical(result, @entries.items().map(entry => entry.value))
+  }
+
   List.filled_by(@size, index => @entries.at(index).value)
 }
 
@@ -239,9 +253,20 @@ pub fn SpiralMap.memory(self) -> Memory {
 }
 
 pub type Iter<K: Owned, V: Owned> { entries: read Pages<Entry<K, V>>, index: Size }
+  claim @index <= @entries.size
 
 pub Iter<K, V> is Iterator {
   fn next(edit self) -> (read K, read V)? {
+    spec rest = (old self).remaining()
+    claim if result is some((key, value)) {
+      rest.size > 0
+        and identical(key, rest[0].key)
+        and identical(value, rest[0].value)
+        and identical(@remaining(), rest[1..])
+    } else {
+      rest.size == 0
+    }
+
     if @index == @entries.size { return none }
     entry: read Entry<K, V> = @entries.at(@index)
     @index += 1
@@ -512,6 +537,23 @@ pub spec fn SpiralMap.differs_only_at(self, before: SpiralMap<K, V>, key: K, val
       identical(other, key) or identical(@value_of(other), before.value_of(other))
     }
 }
+
+// Whether a key that was new comes last, and the others are in the order that they had.
+pub spec fn SpiralMap.has_put_in_order(self, before: SpiralMap<K, V>, key: K) -> Bool {
+  keys = before.key_list()
+  identical(@key_list(), if before.lacks(key) { keys + [key] } else { keys })
+}
+
+// Whether the last key has taken this one's place, and no other has moved.
+pub spec fn SpiralMap.has_removed_in_order(self, before: SpiralMap<K, V>, key: K) -> Bool {
+  keys = before.key_list()
+  identical(
+    @key_list(),
+    if before.lacks(key) { keys } else { keys.swap_removed(before.index_of(key)) },
+  )
+}
+
+spec fn Iter.remaining(self) -> [Entry<K, V>] { @entries.items()[@index..] }
 
 // Whether the table has taken, and counted, the one step that its new size called for, or else
 // none.

@@ -51,6 +51,7 @@ internal fn get_or_insert_lends_the_keys_value<K: MapKey, V: Owned>(
   }
 
   claim if was.is_valid() { map.has_stepped_as_due(was) }
+  claim if was.is_valid() { map.has_put_in_order(was, wanted) }
 
   proof if was.is_valid() { view_is_lawful<K>(key) }
   edit place = map.get_or_insert(key, first)
@@ -82,6 +83,7 @@ internal fn get_or_insert_by_lends_the_keys_value<K: MapKey, V: Owned + Copy>(
   claim if fails { identical(map, was) }
 
   claim if was.is_valid() { map.has_stepped_as_due(was) }
+  claim if was.is_valid() and succeeds { map.has_put_in_order(was, wanted) }
 
   proof if was.is_valid() { view_is_lawful<K>(key) }
   edit place = map.get_or_insert_by(key, () => first else fail NoValue {})
