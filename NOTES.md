@@ -3,7 +3,13 @@
 ## Open questions
 - SPEC.md gives no largest size. A bucket names its entries with up to 32 bits, so that it fits in
   64 bytes, and so a map holds at most 2^32 entries. Adding another panics, as running out of memory
-  does. Is that enough?
+  does. std's Map holds one fewer. Is that enough?
+- Should the map guard against a caller's weak `Hash`? It uses the hash as it's given, so with one
+  of 32 bits, a hit among 10,000 keys takes 456 probes. Mixing every hash again would cure that, and
+  add a multiplication to every call.
+- Should `MapKey` make it impossible for a View to hash differently from its key? Today that's up to
+  the caller, and a mistake makes lookups miss. A member that returns a key's View would let the map
+  hash only Views, but every caller's own `MapKey` line would have to add it.
 
 ## Rules that must always hold
 1. I can find every key that I put in and haven't removed, with its latest value, and no other key.

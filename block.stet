@@ -9,7 +9,8 @@
 //     position:  | L bits that choose the bucket | 23 - L middle bits | 8 bits of tag | 1 unused |
 //     word:      | 23 - L middle bits | 9 + L bits of entry |
 //
-// From level 23 on, there are no middle bits.
+// From level 23 on, there are no middle bits. Each further level chooses the bucket with one more
+// of the tag's bits, which doubles how often a tag matches by chance.
 
 part proofs/block
 

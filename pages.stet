@@ -1,5 +1,5 @@
-// A list that's kept in flat pages, so that growing never copies more than one page, and shrinking
-// gives memory back a page at a time.
+// A list that's kept in flat pages, so that growing never copies more than one page's items, and
+// shrinking gives memory back a page at a time.
 
 const page_bits = 10
 pub const page_size = 1 << page_bits
