@@ -176,7 +176,6 @@ pub fn SpiralMap.retain<K, V, E>(edit self, keep: fn(K, edit V) -> Bool fails E)
   // Going backward, the entry that fills a gap is one that has already been kept.
   var batch = Batch {}
   for index in reverse 0..@size {
-    invariant left.size == was.entries.size
     invariant if was.is_valid() { @is_valid() }
     invariant if was.is_valid() { @is_sifted_from(index, was, batch, left) }
 

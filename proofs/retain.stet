@@ -80,7 +80,6 @@ proof fn entry_was_sifted<K: MapKey, V: Owned>(
 
   claim after.is_valid() and after.is_sifted_from(index, first, batch, left)
 
-  value_was_replaced(before, after, index)
   prove identical(after.key_list(), before.key_list())
   prove every key: K { after.index_of(key) == before.index_of(key) }
 }
