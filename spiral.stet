@@ -183,7 +183,7 @@ pub fn SpiralMap.retain<K, V, E>(edit self, keep: fn(K, edit V) -> Bool fails E)
     spec (old_batch, old_left) = (batch, left)
     edit entry = @entries.at(index)
 
-    // Each entry is offered once, as it was, from last to first.
+    // No removal has moved the entry that's next.
     prove if was.is_valid() { identical(entry, was.entries.items()[index]) }
     is_kept = keep(entry.key, edit entry.value) catch e {
       spec left = @with_answer(left, index, true)
