@@ -18,7 +18,8 @@ pub trait Hash reads {
 // being copied. Any other type is its own View. A View has to hash as the key that from_view makes
 // of it does, and match only that key.
 pub trait MapKey: Hash + Key + Copy + Owned {
-  type View: Hash
+  // This doesn't ask for Hash, so that a map can't use the View's own hash in place of the key's.
+  type View
   matches(self, view: Self.View) -> Bool uses nothing
   from_view(view: Self.View) -> Self uses nothing
 

@@ -1,0 +1,54 @@
+#!/bin/sh
+# Adds the package to a caller's project, and sees what the compiler makes of the caller's keys.
+set -eu
+
+package=$PWD
+project=$(mktemp -d)
+trap 'rm -rf "$project"' EXIT
+cd "$project"
+cp "$package/package.stet" .
+stet add "$package" you/spiral > log 2>&1 || { cat log; exit 1; }
+
+fail() {
+  echo "$1"
+  cat main.stet log
+  exit 1
+}
+
+# Writes a program with a map of $key, and with the arguments as its declarations.
+write_program() {
+  printf '%s\n' 'import you/spiral' "$@" "fn main() {
+  var map = spiral.SpiralMap<$key, Int>.new()
+  for n in 0..100 { map.put(make(\"{n}\"), n) }
+  for n in 50..150 { map.get_or_insert(\"{n}\", n) += 1 }
+  Console.print(\"{map.size} keys in {map.probes().worst} blocks\")
+}" > main.stet
+}
+
+expect_refusal() {
+  if stet check main.stet > log 2>&1; then fail "This should have been refused:"; fi
+  grep -qF "$1" log || fail "This should have been refused with \"$1\":"
+}
+
+# Takes a declaration, the type as a line and as a map name it, and how `text` becomes one.
+try_key() {
+  key=$3
+  declarations="$1
+fn make(text: Str) -> $key { $4 }"
+  hash_line="$2 is spiral.Hash {
+  fn hash(self, _state: u64) -> u64 { 7 }
+}"
+  members="  View = Str
+  fn matches(self, view: Str) -> Bool { \"{self}\" == \"{make(view)}\" }
+  fn from_view(text: Str) -> Self { $4 }"
+
+  # Its Hash can't be applied to a Str, so a lookup would go by another hash.
+  write_program "$declarations" "$hash_line" "$2 is spiral.MapKey {" "$members" "}"
+  expect_refusal 'has nothing for'
+}
+
+try_key 'data Name { text: Text }' Name Name 'Name { text }'
+try_key 'type Name = nobody | named(Text)' Name Name ':named(text)'
+try_key 'type Name = distinct Text' Name Name 'Name(text)'
+try_key 'type Name = Text where it.size < 9' Name Name 'text'
+try_key 'type Name<T> = distinct Text' 'Name<T>' 'Name<Int>' 'Name(text)'
