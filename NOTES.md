@@ -7,18 +7,18 @@
 - Should the map guard against a caller's weak `Hash`? It uses the hash as it's given, so with one
   of 32 bits, a hit among 10,000 keys takes 456 probes. Mixing every hash again would cure that, and
   add a multiplication to every call.
-- Should `MapKey` make it impossible for a View to hash differently from its key? Today that's up to
-  the caller, and a mistake makes lookups miss. A member that returns a key's View would let the map
-  hash only Views, but every caller's own `MapKey` line would have to add it.
 
 ## Rules that must always hold
 1. I can find every key that I put in and haven't removed, with its latest value, and no other key.
-   That's so between any two steps of growing or shrinking.
+   That's so whichever call added it, whether I look by the key or by its view, and between any two
+   steps of growing or shrinking.
 2. A growth step moves keys from only one bucket, and no insert takes more than one step.
 3. The table doesn't seesaw: adding and removing a key, over and over, doesn't keep resizing it.
 4. Space that a retired bucket leaves is used again before more is requested.
 5. Lookups take about as many probes at one size as at any other.
 6. When I remove keys, I get their memory back.
+7. If I give my keys a hash, that's the hash the map goes by. No key type that compiles is stored by
+   one hash and looked up by another.
 
 ## Other rules
 - A probe is the reading of one block of up to 11 keys, and not the comparing of one key.

@@ -15,13 +15,20 @@ pub trait Hash reads {
 
 // A type that a SpiralMap can have as its key, which is any that has a Hash and owns its contents.
 // It's looked up by its View, so that a Str can find a Text and a slice can find a List without
-// being copied. Any other type is its own View. A View has to hash as the key that from_view makes
-// of it does, and match only that key.
+// being copied. Any other type is its own View, unless it has a line.
+//
+// A type with a line gets its Hash from hash_view, so a key and its View always hash alike.
 pub trait MapKey: Hash + Key + Copy + Owned {
   // This doesn't ask for Hash, so that a map can't use the View's own hash in place of the key's.
   type View
+  hash_view(view: Self.View, state: u64) -> u64 uses nothing
+
+  // A View has to match just the key that from_view makes of it, and as_view has to undo from_view.
   matches(self, view: Self.View) -> Bool uses nothing
   from_view(view: Self.View) -> Self uses nothing
+  as_view(self) -> Self.View uses nothing
+
+  internal const has_one_hash: Bool = refuse_two_hashes<Self>()
 
   // The rest let a map compare a Text by a copy of it. Leave them out of a line of your own.
   const has_short_copies: Bool = false
@@ -29,10 +36,23 @@ pub trait MapKey: Hash + Key + Copy + Owned {
   short_copy_of_view(_view: Self.View) -> ShortText? uses nothing { none }
 }
 
+// A line for Hash would replace the one that hash_view gives, for keys but not for their Views.
+fn refuse_two_hashes<K: MapKey>() -> Bool {
+  if K.facts.has_line<MapKey>() and K.facts.has_line<Hash>() {
+    fail Refused {
+      message: "This key has two hashes. Remove its `Hash` line, and put that hash in `hash_view`.",
+    }
+  }
+
+  true
+}
+
 Text is MapKey {
   View = Str
+  fn hash_view(view: Str, state: u64) -> u64 { view.hash(state) }
   fn matches(self, view: Str) -> Bool { self == view }
   fn from_view(view: Str) -> Text { view }
+  fn as_view(self) -> Str { self }
 
   has_short_copies = true
   inline fn short_copy(self) -> ShortText? { ShortText.of(@bytes) }
@@ -41,14 +61,18 @@ Text is MapKey {
 
 List<T: Hash + Key + Copy + Owned> is MapKey {
   View = [T]
+  fn hash_view(view: [T], state: u64) -> u64 { view.hash(state) }
   fn matches(self, view: [T]) -> Bool { self == view }
   fn from_view(view: [T]) -> List<T> { view }
+  fn as_view(self) -> [T] { self }
 }
 
 every other Hash is MapKey {
   View = Self
+  fn hash_view(view: Self, state: u64) -> u64 { view.hash(state) }
   fn matches(self, view: Self) -> Bool { self == view }
   fn from_view(view: Self) -> Self { view }
+  fn as_view(self) -> Self { self }  // This copies the key, so a map doesn't call it.
 }
 
 inline fn mix_word(word: u64, state: u64) -> u64 {
@@ -169,6 +193,11 @@ MonotonicTime is Hash {
   fn hash(self, state: u64) -> u64 { (self - MonotonicTime.distant_past()).hash(state) }
 }
 
+// This has to be the first block, so that it answers for every type that has a line for MapKey.
+every MapKey is Hash {
+  fn hash(self, state: u64) -> u64 { Self.hash_view(@as_view(), state) }
+}
+
 every Index is Hash {
   fn hash(self, state: u64) -> u64 { Int(self).hash(state) }
 }
@@ -224,6 +253,6 @@ pub spec fn is_lawful_key<K: MapKey>(key: K) -> Bool {
 
 pub spec fn is_view_of<K: MapKey>(view: K.View, key: K) -> Bool {
   K.short_copy_of_view(view) == key.short_copy()
-    and (every seed: u64 { view.hash(seed) == key.hash(seed) })
+    and (every seed: u64 { K.hash_view(view, seed) == key.hash(seed) })
     and every other: K { other.matches(view) == identical(other, key) }
 }

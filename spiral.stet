@@ -76,6 +76,7 @@ pub fn SpiralMap.new(loads: Loads = Loads {}, seed: u64 = 0) -> SpiralMap<K, V> 
   claim result.size == 0 and if hashing.is_lawful<K>() { result.is_valid() }
   claim every key: K { result.value_of(key) is none }
 
+  _ = K.has_one_hash  // A generic line is only checked where this is named.
   SpiralMap { entries: Pages.new(), copies: Pages.new(), buckets: Buckets.new(), loads, seed }
 }
 
@@ -107,7 +108,7 @@ pub inline fn SpiralMap.put(edit self, take key: K, take value: V) -> ignorable 
 
   claim if was.is_valid() { @has_stepped_as_due(was) and @has_put_in_order(was, key) }
 
-  home = @home(key)
+  home = @home_of_key(key)
   if @find_key(key, home) is some(index) {
     replaced = replace(edit @entries.at(index).value, value)
     proof if was.is_valid() { value_was_replaced(was, self, index) }
@@ -281,12 +282,16 @@ SpiralMap<K, V: Equal> is Equal {
 }
 
 fn SpiralMap.has_entry<K, V: Equal>(self, key: K, value: V) -> Bool {
-  @find_key(key, @home(key)) is some(index) and @entries.at(index).value == value
+  @find_key(key, @home_of_key(key)) is some(index) and @entries.at(index).value == value
 }
 
-inline fn SpiralMap.position(self, key: any Hash) -> Position { quick_position_of(key.hash(@seed)) }
+inline fn SpiralMap.position(self, key: K) -> Position { quick_position_of(key.hash(@seed)) }
 
-inline fn SpiralMap.home(self, key: any Hash) -> Home { @buckets.home(@position(key)) }
+inline fn SpiralMap.home(self, key: K.View) -> Home {
+  @buckets.home(quick_position_of(K.hash_view(key, @seed)))
+}
+
+inline fn SpiralMap.home_of_key(self, key: K) -> Home { @buckets.home(@position(key)) }
 
 // A lookup in a large table mostly waits for memory, and the fewer instructions it has, the more
 // lookups the processor overlaps. So each call tries `guess` and then `search`, which settle nearly

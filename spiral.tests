@@ -326,8 +326,10 @@ data Word { text: Text }
 
 Word is MapKey {
   View = Str
+  fn hash_view(view: Str, state: u64) -> u64 { view.hash(state) }
   fn matches(self, view: Str) -> Bool { @text == view }
   fn from_view(view: Str) -> Word { Word { text: view } }
+  fn as_view(self) -> Str { @text }
 }
 
 test "a caller's own type can have a view" {

@@ -30,7 +30,13 @@ expect_refusal() {
   grep -qF "$1" log || fail "This should have been refused with \"$1\":"
 }
 
-# Takes a declaration, the type as a line and as a map name it, and how `text` becomes one.
+expect_output() {
+  output=$(stet run main.stet 2> log) || fail "This should have run:"
+  [ "$output" = "$1" ] || fail "This should have printed \"$1\", and not \"$output\":"
+}
+
+# Takes a declaration, the type as a line and as a map name it, how `text` becomes one, and how one
+# becomes a Str.
 try_key() {
   key=$3
   declarations="$1
@@ -45,10 +51,27 @@ fn make(text: Str) -> $key { $4 }"
   # Its Hash can't be applied to a Str, so a lookup would go by another hash.
   write_program "$declarations" "$hash_line" "$2 is spiral.MapKey {" "$members" "}"
   expect_refusal 'has nothing for'
+
+  key_line="$2 is spiral.MapKey {
+$members
+  fn as_view(self) -> Str { $5 }
+  fn hash_view(_view: Str, _state: u64) -> u64 { 8 }
+}"
+  write_program "$declarations" "$hash_line" "$key_line"
+  expect_refusal 'has two hashes'
+
+  # With one hash, every call goes by it, so the keys fill one chain.
+  write_program "$declarations" "$key_line"
+  expect_output '150 keys in 14 blocks'
 }
 
-try_key 'data Name { text: Text }' Name Name 'Name { text }'
-try_key 'type Name = nobody | named(Text)' Name Name ':named(text)'
-try_key 'type Name = distinct Text' Name Name 'Name(text)'
-try_key 'type Name = Text where it.size < 9' Name Name 'text'
-try_key 'type Name<T> = distinct Text' 'Name<T>' 'Name<Int>' 'Name(text)'
+try_key 'data Name { text: Text }' Name Name 'Name { text }' '@text'
+try_key 'type Name = nobody | named(Text)' Name Name ':named(text)' \
+  'if self is :named(text) { text[..] } else { "" }'
+try_key 'type Name = distinct Text' Name Name 'Name(text)' 'Str(self)'
+try_key 'type Name = Text where it.size < 9' Name Name 'text' 'self'
+try_key 'type Name<T> = distinct Text' 'Name<T>' 'Name<Int>' 'Name(text)' 'Str(self)'
+
+# README.md's second example is the keyed name.
+awk '/^```/ { fences++; next } fences == 3' "$package/README.md" > main.stet
+expect_output 35

@@ -1,21 +1,22 @@
 // Keys that have a hash of the caller's own, written as a caller would write them.
+import sim
 import siphash
 import spiral { Hash, MapKey, SpiralMap }
 
+// This is README.md's.
 data Name { text: Text }
-
-Name is Hash {
-  fn hash(self, state: u64) -> u64 {
-    var secret = [u8(0); 16]
-    secret.store_le64(0, state)
-    siphash.siphash13(secret, 0, @text)
-  }
-}
 
 Name is MapKey {
   View = Str
   fn matches(self, view: Str) -> Bool { @text == view }
   fn from_view(view: Str) -> Name { Name { text: view } }
+  fn as_view(self) -> Str { @text }
+
+  fn hash_view(view: Str, state: u64) -> u64 {
+    var secret = [u8(0); 16]
+    secret.store_le64(0, state)
+    siphash.siphash13(secret, 0, view)
+  }
 }
 
 test "a Str finds each keyed name that was put in" {
@@ -42,4 +43,62 @@ test "keyed names that get_or_insert added can be replaced and removed" {
   }
 
   expect map.is_empty() and map.bucket_count() == 1
+}
+
+data Seven { text: Text }
+
+Seven is MapKey {
+  View = Str
+  fn matches(self, view: Str) -> Bool { @text == view }
+  fn from_view(view: Str) -> Seven { Seven { text: view } }
+  fn as_view(self) -> Str { @text }
+  fn hash_view(_view: Str, _state: u64) -> u64 { 7 }
+}
+
+test "names whose hash is always 7 share a bucket, and are still found" {
+  var map = SpiralMap<Seven, Int>.new(seed: 1)
+  for n in 0..1000 { map.put(Seven { text: "user{n}" }, n) }
+  for n in 0..1000 { expect map.has("user{n}") and map.get("user{n}") == n }
+  expect map.get("user1000") is none
+  expect map.size == 1000 and map.bucket_count() == 250 and map.probes().worst == 91
+}
+
+data Login { name: Seven }
+
+fn share_a_bucket<K: MapKey>(key_for: fn(Seven) -> K) -> Bool {
+  var map = SpiralMap<K, Int>.new()
+  for n in 0..110 { map.put(key_for(Seven { text: "{n}" }), n) }
+  map.probes().worst == 10
+}
+
+test "a name keeps its hash when it's part of a larger key" {
+  expect share_a_bucket(name => Login { name })
+  expect share_a_bucket(name => (1, name))
+  expect share_a_bucket(name => some(name))
+  expect share_a_bucket(name => List.filled(2, name))
+}
+
+test "a name's hash is given the map's seed" {
+  var a = SpiralMap<Name, Int>.new(seed: 1), b = SpiralMap<Name, Int>.new(seed: 2)
+  for n in 0..1000 {
+    a.put(Name { text: "user{n}" }, n)
+    b.put(Name { text: "user{n}" }, n)
+  }
+
+  expect a == b and a.steps.keys_moved != b.steps.keys_moved
+}
+
+test "a name isn't copied to look it up, or to hash the one that a removal moves" {
+  var map = SpiralMap<Name, Int>.new(seed: 1)
+  texts = List.filled_by(4, n => "{n}".repeat(100))
+  for text in texts { map.put(Name { text }, 0) }
+  var sum = 0
+  requested = sim.bytes_allocated(() => {
+    for text in texts {
+      map.get_or_insert(text, 0) += 1
+      sum += Int(map.has(text)) + (map.get(text) else 0) + (map.remove(text) else 0)
+    }
+  })
+
+  expect sum == 12 and requested == 0
 }
