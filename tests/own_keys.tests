@@ -102,3 +102,36 @@ test "a name isn't copied to look it up, or to hash the one that a removal moves
 
   expect sum == 12 and requested == 0
 }
+
+// Its hash is a plain number, and ignores the state.
+data Id { number: u64 }
+
+Id is Hash {
+  fn hash(self, _state: u64) -> u64 { @number }
+}
+
+type Pattern = id | times_4096 | times_2_32 | low_32_bits
+
+fn Pattern.key(self, id: Int) -> Id {
+  number = match self {
+    :id => id
+    :times_4096 => id * 4096
+    :times_2_32 => id << 32
+    :low_32_bits => (id * 2_654_435_761) & 0xffff_ffff
+  }
+
+  Id { number: u64(number) }
+}
+
+fn expect_level(count: Int, key_for: fn(Int) -> Id) {
+  var map = SpiralMap<Id, Int>.new()
+  for n in 0..count { map.put(key_for(n), n) }
+  probes = map.probes()
+  expect probes.hit <= 1.05 and probes.miss <= 1.05
+  for n in 0..count { expect map.get(key_for(n)) == n }
+}
+
+test "a plain hash takes about one probe" {
+  pattern = each(Pattern.all)
+  expect_level(10_000, id => pattern.key(id))
+}
