@@ -135,3 +135,17 @@ test "a plain hash takes about one probe" {
   pattern = each(Pattern.all)
   expect_level(10_000, id => pattern.key(id))
 }
+
+test "hashes are spread whichever of their bits differ" (picks: [u8; 12], rest: u64) {
+  var unused = List.filled_by(64, bit => bit), numbers: List<u64> = [rest]
+  for pick in picks {
+    bit = unused.remove(Int(pick) % unused.size)
+    numbers += numbers.map(number => number ^ (u64(1) << bit))
+  }
+
+  expect_level(numbers.size, n => Id { number: numbers[n] })
+}
+
+test "hashes are spread whatever the step between them" (first: u64, step: u64, turn: u8) {
+  expect_level(4096, n => Id { number: (first +% u64(n) *% (step | 1)).rotate_left(turn % 64) })
+}
