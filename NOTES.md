@@ -4,9 +4,6 @@
 - SPEC.md gives no largest size. A bucket names its entries with up to 32 bits, so that it fits in
   64 bytes, and so a map holds at most 2^32 entries. Adding another panics, as running out of memory
   does. std's Map holds one fewer. Is that enough?
-- Should the map guard against a caller's weak `Hash`? It uses the hash as it's given, so with one
-  of 32 bits, a hit among 10,000 keys takes 456 probes. Mixing every hash again would cure that, and
-  add a multiplication to every call.
 
 ## Rules that must always hold
 1. I can find every key that I put in and haven't removed, with its latest value, and no other key.
@@ -15,7 +12,8 @@
 2. A growth step moves keys from only one bucket, and no insert takes more than one step.
 3. The table doesn't seesaw: adding and removing a key, over and over, doesn't keep resizing it.
 4. Space that a retired bucket leaves is used again before more is requested.
-5. Lookups take about as many probes at one size as at any other.
+5. Lookups take about as many probes at one size as at any other. That's so with an ordinary hash of
+   my own too, so long as it gives different keys different numbers.
 6. When I remove keys, I get their memory back.
 7. If I give my keys a hash, that's the hash the map goes by. No key type that compiles is stored by
    one hash and looked up by another.

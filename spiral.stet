@@ -71,7 +71,7 @@ pub type SpiralMap<K: MapKey, V: Owned> {
     if (old self).is_valid() { @is_valid() }
   }
 
-// Maps with different seeds put the same keys in different buckets.
+// Maps with different seeds put the same keys in different buckets, if their hash uses its state.
 pub fn SpiralMap.new(loads: Loads = Loads {}, seed: u64 = 0) -> SpiralMap<K, V> {
   claim result.size == 0 and if hashing.is_lawful<K>() { result.is_valid() }
   claim every key: K { result.value_of(key) is none }
@@ -285,10 +285,14 @@ fn SpiralMap.has_entry<K, V: Equal>(self, key: K, value: V) -> Bool {
   @find_key(key, @home_of_key(key)) is some(index) and @entries.at(index).value == value
 }
 
-inline fn SpiralMap.position(self, key: K) -> Position { quick_position_of(key.hash(@seed)) }
+inline fn position_of_hash<K: Hash>(hash: u64) -> Position {
+  quick_position_of(hashing.spread<K>(hash))
+}
+
+inline fn SpiralMap.position(self, key: K) -> Position { position_of_hash<K>(key.hash(@seed)) }
 
 inline fn SpiralMap.home(self, key: K.View) -> Home {
-  @buckets.home(quick_position_of(K.hash_view(key, @seed)))
+  @buckets.home(position_of_hash<K>(K.hash_view(key, @seed)))
 }
 
 inline fn SpiralMap.home_of_key(self, key: K) -> Home { @buckets.home(@position(key)) }

@@ -230,6 +230,7 @@ test "a time can be a key, or a part of one" {
 }
 
 test "the statistics of a small map, worked out by hand" {
+  (group, is_in_bucket_2) = each((0, true), (2, false))
   var map = SpiralMap<Clashing, Int>.new()
   expect map.probes() == Probes { hit: 0.0, miss: 1.0, worst: 1 }
   expect map.memory()
@@ -237,7 +238,7 @@ test "the statistics of a small map, worked out by hand" {
 
   // With one bucket, 24 keys take blocks of 11, 2 and 11.
   map = SpiralMap.new(Loads { grow_above: 24, shrink_at: 3 })
-  for id in 0..24 { map.put(Clashing { id, group: 0 }, id) }
+  for id in 0..24 { map.put(Clashing { id, group }, id) }
   expect map.probes() == Probes { hit: (11.0 + 2.0 * 2.0 + 3.0 * 11.0) / 24.0, miss: 3.0, worst: 3 }
   expect map.memory()
     == Memory { pages: 3, overflow_blocks: 2, bucket_bytes: 4 * 64 + 4 * 68, entry_capacity: 32 }
@@ -245,9 +246,9 @@ test "the statistics of a small map, worked out by hand" {
   expect map.steps == Steps {}
 
   // The keys all go to bucket 2, which has 58.5% of the hashes, or all to bucket 3.
-  map.put(Clashing { id: 24, group: 0 }, 24)
+  map.put(Clashing { id: 24, group }, 24)
   expect map.steps == Steps { grown: 1, keys_moved: 25 }
-  is_in_bucket_2 = map.home(Clashing { id: 0, group: 0 }).position < 1 << 31
+  expect is_in_bucket_2 == (map.position(Clashing { id: 0, group }) < 1 << 31)
   expect (map.probes().miss - (1.0 + 2.0 * if is_in_bucket_2 { 0.585 } else { 0.415 })).abs()
     < 0.001
   map.retain((key, edit _) => key.id < 3)

@@ -1,5 +1,5 @@
 // Runs maps at sizes that the ordinary tests don't reach, where they span thousands of pages.
-import spiral { SpiralMap }
+import spiral { Hash, SpiralMap }
 
 data Broken { rule: Text }
 
@@ -49,6 +49,25 @@ fn try_strides() {
   }
 }
 
+// Its hash is a plain number, and ignores the state.
+data Id { number: u64 }
+
+Id is Hash {
+  fn hash(self, _state: u64) -> u64 { @number }
+}
+
+fn try_plain_hash(hash_of: fn(u64) -> u64) {
+  var map = SpiralMap<Id, Int>.new()
+  for count in [10_000, 100_000, 1_000_000] {
+    for id in map.size..count { map.put(Id { number: hash_of(u64(id)) }, id) }
+    probes = map.probes()
+    check(probes.hit <= 1.05 and probes.miss <= 1.05, "a plain hash is spread")
+    for id in 0..count {
+      check(map.get(Id { number: hash_of(u64(id)) }) == id, "keys with a plain hash are found")
+    }
+  }
+}
+
 // The words run from 26 to 36 bytes, so only some of them have copies.
 fn count_and_drop(count: Int) {
   var counts = SpiralMap<Text, Int>.new()
@@ -72,5 +91,7 @@ fn word_for(n: Int) -> Text { "{n}".pad_start(26 + n % 11, '.') }
 fn main() {
   grow_and_shrink(3_000_000)
   try_strides()
+  for shift in 0..=44 by 4 { try_plain_hash(id => id << shift) }
+  try_plain_hash(id => (id * 2_654_435_761) & 0xffff_ffff)
   count_and_drop(2_000_000)
 }

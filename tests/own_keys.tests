@@ -131,6 +131,7 @@ fn expect_level(count: Int, key_for: fn(Int) -> Id) {
   for n in 0..count { expect map.get(key_for(n)) == n }
 }
 
+// test/scale.stet takes these to a million keys.
 test "a plain hash takes about one probe" {
   pattern = each(Pattern.all)
   expect_level(10_000, id => pattern.key(id))
@@ -148,4 +149,30 @@ test "hashes are spread whichever of their bits differ" (picks: [u8; 12], rest: 
 
 test "hashes are spread whatever the step between them" (first: u64, step: u64, turn: u8) {
   expect_level(4096, n => Id { number: (first +% u64(n) *% (step | 1)).rotate_left(turn % 64) })
+}
+
+type Serial = Int where it >= 0
+
+Serial is Hash {
+  fn hash(self, _state: u64) -> u64 { u64(self) }
+}
+
+fn takes_about_one_probe<K: MapKey>(key_for: fn(Serial) -> K) -> Bool {
+  var map = SpiralMap<K, Int>.new()
+  for n in 0..4096 { map.put(key_for(n), n) }
+  map.probes().hit <= 1.05
+}
+
+test "a plain hash is spread on a refined Int too, and as part of a larger key" {
+  expect takes_about_one_probe<Serial>(serial => serial)
+  expect takes_about_one_probe<(Int, Serial)>(serial => (1, serial))
+  expect takes_about_one_probe<List<Serial>>(serial => [serial])
+}
+
+test "a plain hash still takes about one probe after retain" {
+  var map = SpiralMap<Id, Int>.new()
+  for id in 0..100_000 { map.put(Id { number: u64(id) }, id) }
+  map.retain((key, edit _) => key.number % 10 == 0)
+  for id in 0..100_000 by 10 { expect map.get(Id { number: u64(id) }) == id }
+  expect map.size == 10_000 and not map.has(Id { number: 7 }) and map.probes().hit <= 1.05
 }

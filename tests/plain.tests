@@ -2,13 +2,14 @@
 // the bytes in use. The plain one shares only the hash and the public mapping with it.
 import random
 import sim
-import spiral { Loads, MapKey, Probes, SpiralMap, Steps }
+import spiral { Hash, Loads, MapKey, Probes, SpiralMap, Steps }
 import spiral/address { bucket_of, position_of }
 
 // std's Map keeps the entries and their order, and the buckets are worked out from `positions`.
 type PlainMap<K: MapKey> {
   loads: Loads,
   seed: u64,
+  has_own_hash: Bool = false,
   entries: Map<K, Int> = Map(),
   positions: Map<K, u32> = Map(),
   bucket_count: Int = 1,
@@ -20,7 +21,9 @@ fn PlainMap.keys_in(self, bucket: Int) -> Int {
 }
 
 fn PlainMap.put(edit self, key: K, value: Int) -> Int? {
-  @positions.put(key, position_of(key.hash(@seed)))
+  // A caller's own hash is spread by hashing it as a number.
+  hash = key.hash(@seed)
+  @positions.put(key, position_of(if @has_own_hash { hash.hash(0) } else { hash }))
   if @positions.size > Int(@loads.grow_above) * @bucket_count {
     @steps.keys_moved += @keys_in(@bucket_count)
     @steps.grown += 1
@@ -140,10 +143,28 @@ fn compare_texts(loads: Loads, seed: u64, count: Int, pick: fn(Int) -> Int) {
   compare_jobs(edit pair, count, pick, n => texts[n], n => texts[n][..])
 }
 
+// It has a View, and a hash of its own with only 12 bits, so some keys collide.
+data Tag { text: Text }
+
+Tag is MapKey {
+  View = Str
+  fn hash_view(view: Str, state: u64) -> u64 { view.hash(state) >> 52 }
+  fn matches(self, view: Str) -> Bool { @text == view }
+  fn from_view(view: Str) -> Tag { Tag { text: view } }
+  fn as_view(self) -> Str { @text }
+}
+
+fn compare_tags(loads: Loads, seed: u64, count: Int, pick: fn(Int) -> Int) {
+  var pair = Pair<Tag>.new(loads, seed)
+  pair.plain.has_own_hash = true
+  compare_jobs(edit pair, count, pick, n => Tag { text: texts[n] }, n => texts[n][..])
+}
+
 test "generated jobs get the plain table's answers" (count: u8, loads: Loads, seed: u64) {
   for each_loads in [loads, Loads {}] {
     compare_ints(each_loads, seed, count, limit => Sim.below(limit))
     compare_texts(each_loads, seed, count, limit => Sim.below(limit))
+    compare_tags(each_loads, seed, count, limit => Sim.below(limit))
   }
 }
 
@@ -153,4 +174,5 @@ test "jobs of several pages get the plain table's answers" {
   var rng = random.new(1)
   compare_ints(loads, 0, 2000, limit => rng.below(limit))
   compare_texts(loads, 0, 2000, limit => rng.below(limit))
+  compare_tags(loads, 0, 2000, limit => rng.below(limit))
 }
