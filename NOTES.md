@@ -1,9 +1,7 @@
 # Notes
 
 ## Open questions
-- SPEC.md gives no largest size. A bucket names its entries with up to 32 bits, so that it fits in
-  64 bytes, and so a map holds at most 2^32 entries. Adding another panics, as running out of memory
-  does. std's Map holds one fewer. Is that enough?
+There are none.
 
 ## Rules that must always hold
 1. I can find every key that I put in and haven't removed, with its latest value, and no other key.
