@@ -1,6 +1,7 @@
 // This file is only here for its proofs. The map's claims are for keys that are lawful, and these
 // lemmas show that the usual ones are.
-import ./hashing { is_lawful }
+import siphash
+import ./hashing { MapKey, is_lawful }
 import ./short_text
 
 pub data Name { first: Text, age: u8? }
@@ -28,3 +29,21 @@ pub proof fn lists_and_records_are_lawful() {
   claim is_lawful<(Int, Text)>()
   claim is_lawful<Name>()
 }
+
+// This is README.md's Name.
+pub data KeyedName { text: Text }
+
+pub KeyedName is MapKey {
+  View = Str
+  fn matches(self, view: Str) -> Bool { @text == view }
+  fn from_view(view: Str) -> KeyedName { KeyedName { text: view } }
+  fn as_view(self) -> Str { @text }
+
+  fn hash_view(view: Str, state: u64) -> u64 {
+    var secret = [u8(0); 16]
+    secret.store_le64(0, state)
+    siphash.siphash13(secret, 0, view)
+  }
+}
+
+pub proof fn keyed_names_are_lawful() { claim is_lawful<KeyedName>() }
