@@ -21,6 +21,8 @@ There are none.
 - The thresholds are whole numbers of keys per bucket, with 1 <= shrink_at < grow_above <= 255.
 - The package uses no ports, so the seed is 0 unless the caller gives one. It only reaches a key
   through its hash, so it has no effect if that ignores the state.
+- A generic type with both a `Hash` and a `MapKey` line is only refused where a map of it is made.
+  As part of a larger key it has no View, and is always hashed by its `Hash` line.
 - The buckets, the overflow blocks, the entries and the copies of Text keys each keep up to a page
   and a half of free room, so that going back and forth at a page's edge doesn't keep allocating. A
   first page starts with room for 4 items, and doubles or halves.
