@@ -1,13 +1,12 @@
 #!/bin/sh
-# Adds the package to a caller's project, and sees what the compiler makes of the caller's keys.
+# Writes programs that import the package, and sees what the compiler makes of their keys.
 set -eu
 
 package=$PWD
-project=$(mktemp -d)
-trap 'rm -rf "$project"' EXIT
-cd "$project"
-cp "$package/package.stet" .
-stet add "$package" you/spiral > log 2>&1 || { cat log; exit 1; }
+mkdir -p tmp
+folder=$(mktemp -d "$package/tmp/callersXXXXXX")
+trap 'rm -rf "$folder"' EXIT
+cd "$folder"
 
 fail() {
   echo "$1"
@@ -17,7 +16,7 @@ fail() {
 
 # Writes a program with a map of $key, and with the arguments as its declarations.
 write_program() {
-  printf '%s\n' 'import you/spiral' "$@" "fn main() {
+  printf '%s\n' 'import spiral' "$@" "fn main() {
   var map = spiral.SpiralMap<$key, Int>.new()
   for n in 0..100 { map.put(make(\"{n}\"), n) }
   for n in 50..150 { map.get_or_insert(\"{n}\", n) += 1 }
@@ -73,5 +72,6 @@ try_key 'type Name = Text where it.size < 9' Name Name 'text' 'self'
 try_key 'type Name<T> = distinct Text' 'Name<T>' 'Name<Int>' 'Name(text)' 'Str(self)'
 
 # README.md's second example is the keyed name.
-awk '/^```/ { fences++; next } fences == 3' "$package/README.md" > main.stet
+awk '/^```/ { fences++; next } fences == 3' "$package/README.md" |
+  sed 's,you/spiral,spiral,' > main.stet
 expect_output 35
