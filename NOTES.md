@@ -1,7 +1,11 @@
 # Notes
 
 ## Open questions
-There are none.
+- A walk should end in a number of slices that goes by the map's largest size, and never meet a key
+  twice. But the map may not store more for each key, so a walk can't tell a new key from one that
+  has stayed. A caller who knows the hash can therefore keep crowding keys into the bucket that the
+  walk will read next, and it meets them all. It still ends, but later. Is it enough that a keyed
+  hash stops this, as it does other attacks?
 
 ## Rules that must always hold
 1. I can find every key that I put in and haven't removed, with its latest value, and no other key.
@@ -15,6 +19,9 @@ There are none.
 6. When I remove keys, I get their memory back.
 7. If I give my keys a hash, that's the hash the map goes by. No key type that compiles is stored by
    one hash and looked up by another.
+8. A walk meets every key that stays in the map exactly once, and no key twice, whatever I do between
+   slices.
+9. A slice shows no more entries than its limit, and never stops for the whole table.
 
 ## Other rules
 - A probe is the reading of one block of up to 11 keys, and not the comparing of one key.
@@ -32,3 +39,13 @@ There are none.
 - `retain` visits the entries from last to first. If its closure fails, the removals so far stand.
   It frees the entries that it removes up to 32 at a time, and all of them before it ends.
 - `clear` keeps the thresholds and the seed, and sets the counts of steps back to 0.
+- A walk always ends, in a number of slices that's in proportion to the map's largest size divided
+  by the limit. Starting one is as quick at any size, and its memory doesn't grow with the map.
+- An editing slice's removals leave the order, steps and memory that `remove` would, in the order
+  met.
+- If a slice's closure edits a value and then fails, the edit stands, and the entry is shown again.
+- A walk's order goes by the keys' hashes and the map's size at its start, and not by the limits.
+  The same calls give the same order.
+- A map that's filled in a walk's order has level lookups, whatever its seed and the first map's
+  thresholds, unless the first map grows manyfold during the walk.
+- A map with another seed is the wrong map for a walk, even in the same variable.
