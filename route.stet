@@ -1,0 +1,52 @@
+// The order in which a walk goes through the positions, and how far it has got.
+//
+// A key keeps its position whatever the table does, so a route that passes each position once
+// passes each key once. But if it went straight from the first position to the last, a second map
+// that was filled in that order would have all its keys in a few buckets. So the positions are
+// divided into equal stretches of a key or two, and those are taken in the order of their numbers
+// read backward in binary: 0, 4, 2, 6, 1, 5, 3, 7. The part that's done is always spread evenly.
+
+must not panic
+
+import ./address { BucketCount, Position, bucket_of }
+
+const position_count = 1 << 32
+
+pub type Route {
+  // How many of a position's high bits number its stretch.
+  stretch_bits: Int where 0 <= it <= 31,
+  // How many positions have been passed.
+  passed: Int where 0 <= it <= position_count,
+}
+
+// The positions from `first` to `last`, including both.
+pub data Span { first: Position, last: Position }
+
+pub fn Span.has(self, position: Position) -> Bool { @first <= position <= @last }
+
+// The stretches go by the keys and not the buckets, since a bucket may have hundreds of keys.
+pub fn Route.new(key_count: Size) -> Route {
+  require key_count <= position_count
+
+  Route { stretch_bits: max(key_count - 1, 1).bit_width() - 1, passed: 0 }
+}
+
+pub fn Route.has_ended(self) -> Bool { @passed == position_count }
+
+// Passes the next positions, up to the end of their stretch or of their bucket in a table of
+// `count` buckets, whichever comes first. So a span has few keys, however much the table has grown.
+pub fn Route.advance(edit self, count: BucketCount) -> Span? {
+  place = try u32.of(@passed)
+  first = @reorder(place)
+  shared_bits = max(@stretch_bits, bucket_of(first, count).bit_width() - 1)
+  low_bits = u32.max_value() >> shared_bits
+  @passed = Int(place | low_bits) + 1
+  Span { first, last: first | low_bits }
+}
+
+// Reverses the bits that number a stretch. That turns a place on the route into the position that's
+// there, and a position into its place.
+fn Route.reorder(self, number: u32) -> u32 {
+  low_bits = u32.max_value() >> @stretch_bits
+  u32.wrap(u64(number.reverse_bits()) << (32 - @stretch_bits)) | (number & low_bits)
+}
