@@ -12,6 +12,7 @@ import ./block {
   block_cells, covers, entry_mask, item_for, level_of, no_link, stands_for,
 }
 import ./pages { Pages }
+import ./route { Span }
 import ./turn { Home, Turn, home_of }
 
 // `owner` is the slot whose chain has this block.
@@ -127,6 +128,23 @@ pub inline fn Buckets.find(self, home: Home, is_wanted: fn(u32) -> Bool) -> Foun
     proof if is_ready { block_was_searched(self, home, link, is_wanted) }
     link = block.next()
     if link == no_link { return none }
+  }
+}
+
+// Appends the entries whose positions are in a span, which has to lie within one bucket.
+pub fn Buckets.list_entries(self, span: Span, edit entries: List<u32>) {
+  bucket = bucket_of(span.first, @count())
+  mask = entry_mask(bucket.bit_width() - 1)
+  var link = no_link
+  loop {
+    var rest = copy @block(slot_of(bucket), link)
+    while rest.size() > 0 {
+      cell = rest.pop()
+      if span.has(cell.position(bucket)) { entries.push(cell.entry(mask)) }
+    }
+
+    link = rest.next()
+    if link == no_link { return }
   }
 }
 

@@ -1,5 +1,6 @@
 import splitmix
 import ./address { slot_at }
+import ./route { Route }
 
 // A table of one bucket can number this many entries, which is twice what a map gives it.
 const max_entries = 512
@@ -128,6 +129,18 @@ test "a shrinking step undoes a growth step" {
     newest = checked_contents(buckets)[before.size]
     expect buckets.shrink() == newest.size
     expect checked_contents(buckets) == before
+  }
+}
+
+test "a span lists just its own entries, from every block of its bucket" {
+  (count, key_count) = each((1, 0), (1, 64), (5, 0), (5, 8), (100, 500))
+  var buckets = scattered(500), route = Route.new(key_count)
+  for _ in 1..count { _ = buckets.grow() }
+  while route.advance(count) is some(span) {
+    var entries = List<u32>()
+    buckets.list_entries(span, edit entries)
+    expect entries.sorted()
+      == List.filled_by(500, n => u32(n)).filter(n => span.has(u32.wrap(splitmix.mix(n))))
   }
 }
 

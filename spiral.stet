@@ -7,7 +7,7 @@
 
 pub module
 
-part proofs/spiral, proofs/retain, proofs/laws
+part walk, proofs/spiral, proofs/retain, proofs/laws
 
 import ./address { Position, quick_position_of }
 import ./block { Item, item_for }
@@ -15,6 +15,7 @@ import ./buckets { Buckets, Found, Spot }
 import ./hashing
 import ./loads
 import ./pages { Pages }
+import ./route { Route }
 import ./short_text { ShortText, short_text_bytes, too_long }
 import ./turn { Home }
 

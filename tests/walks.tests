@@ -1,0 +1,165 @@
+// Walks through maps in slices, written as a caller would write them.
+import spiral { Hash, Loads, SpiralMap, Walk }
+
+fn numbers(count: Size) -> List<Int> { List.filled_by(count, n => n) }
+
+// Has the keys below `count`, each with itself as its value.
+fn map_of(count: Size, loads: Loads = Loads {}) -> SpiralMap<Int, Int> {
+  var map = SpiralMap<Int, Int>.new(loads)
+  for key in 0..count { map.put(key, key) }
+  map
+}
+
+// Takes a reading slice, and returns the keys that it showed.
+fn read_keys<K: spiral.MapKey>(map: SpiralMap<K, Int>, edit walk: Walk<K>, limit: Size) -> List<K> {
+  var keys = List<K>()
+  map.read_slice(edit walk, limit, (key, value) => {
+    expect map.get(key.as_view()) == value
+    keys.push(key)
+  })
+
+  expect keys.size <= limit
+  keys
+}
+
+// Reads the rest of a walk, which has to end within `most_slices`.
+fn read_to_end<K: spiral.MapKey>(
+  map: SpiralMap<K, Int>,
+  edit walk: Walk<K>,
+  limit: Size,
+  most_slices: Size,
+) -> List<K> {
+  var keys = List<K>()
+  for _ in 0..most_slices { keys.append(read_keys(map, edit walk, limit)) }
+  expect walk.has_ended()
+  keys
+}
+
+test "a reading walk meets each key once, changes nothing, and stays ended" {
+  (limit, most_slices) = each((100, 300), (1, 30_000))
+  var map = map_of(10_000), walk = map.walk(), met = List<Int>(), total = 0
+  before = (map.keys(), map.steps, map.memory())
+  for _ in 0..most_slices {
+    map.read_slice(edit walk, limit, (key, value) => {
+      met.push(key)
+      total += value
+    })
+  }
+
+  expect walk.has_ended() and met.sorted() == numbers(10_000) and total == 49_995_000
+  expect (map.keys(), map.steps, map.memory()) == before
+  map.put(10_000, 10_000)
+  expect read_keys(map, edit walk, limit).is_empty() and walk.has_ended()
+}
+
+test "the order doesn't depend on the limits, and a limit of 0 does nothing" {
+  map = map_of(10_000)
+  var whole = map.walk(), walk = map.walk(), met = List<Int>()
+  for slice in 0..3000 {
+    had_ended = walk.has_ended()
+    expect read_keys(map, edit walk, 0).is_empty() and walk.has_ended() == had_ended
+    met.append(read_keys(map, edit walk, 1 + slice % 19))
+  }
+
+  expect walk.has_ended() and met == read_to_end(map, edit whole, 1 << 56, 1)
+}
+
+test "a walk meets each key of a map of any small size" {
+  loads = each(Loads {}, Loads { grow_above: 2, shrink_at: 1 }, Loads { grow_above: 255 })
+  for size in 0..150 {
+    map = map_of(size, loads)
+    var walk = map.walk()
+    expect read_to_end(map, edit walk, 1, 2 * size + 1).sorted() == numbers(size)
+  }
+}
+
+test "a walk meets the keys that stay while the map grows and shrinks" {
+  var map = map_of(10_000), walk = map.walk(), met = List<Int>()
+  for slice in 0..100 {
+    met.append(read_keys(map, edit walk, 10))
+    for key in 10_000 + 500 * slice..10_000 + 500 * (slice + 1) { map.put(key, key) }
+  }
+
+  expect map.bucket_count() == 15_000
+  for slice in 0..100 {
+    met.append(read_keys(map, edit walk, 10))
+    for key in 5000 + 550 * slice..5000 + 550 * (slice + 1) { map.remove(key) }
+  }
+
+  expect map.bucket_count() == 2500
+  met.append(read_to_end(map, edit walk, 10, 3000))
+  expect met.filter(key => key < 5000).sorted() == numbers(5000)
+  expect Set.of(met).size == met.size
+}
+
+test "a key that's removed and put back isn't met again" {
+  var map = map_of(1000), walk = map.walk(), met = List<Int>()
+  for _ in 0..300 {
+    for key in read_keys(map, edit walk, 10) {
+      met.push(key)
+      map.remove(key)
+      map.put(key, key)
+    }
+  }
+
+  expect walk.has_ended() and met.sorted() == numbers(1000)
+}
+
+test "a walk shows nothing more once the map is emptied" {
+  var map = map_of(10_000), walk = map.walk()
+  expect not read_keys(map, edit walk, 100).is_empty()
+  map.clear()
+  expect read_to_end(map, edit walk, 100, 300).is_empty()
+}
+
+data Refused {}
+
+test "an entry that a reading slice fails on is shown again, with its latest value" {
+  var map = map_of(100), walk = map.walk(), refused = List<Int>(), met = List<Int>()
+  for _ in 0..300 {
+    map.read_slice(edit walk, 7, (key, value) => {
+      if value >= 0 {
+        refused.push(key)
+        fail Refused {}
+      }
+
+      met.push(key)
+    }) catch Refused {} {
+      expect not walk.has_ended()
+      map.put(refused[refused.size - 1], -1)
+    }
+  }
+
+  expect walk.has_ended() and met == refused and met.sorted() == numbers(100)
+}
+
+data Seven { name: Text }
+
+Seven is Hash {
+  fn hash(self, _state: u64) -> u64 { 7 }
+}
+
+fn sevens(count: Size) -> SpiralMap<Seven, Int> {
+  var map = SpiralMap<Seven, Int>.new()
+  for n in 0..count { map.put(Seven { name: "user{n}" }, n) }
+  map
+}
+
+test "keys with equal hashes are each met once, within the limit" {
+  map = sevens(1000)
+  var walk = map.walk()
+  met = read_to_end(map, edit walk, 10, 300)
+  expect met.size == 1000 and Set.of(met) == Set.of(map.keys())
+}
+
+test "a walk ends though each key that it meets is replaced by a new one with the same hash" {
+  var map = sevens(200), walk = map.walk()
+  for _ in 0..60 {
+    for key in read_keys(map, edit walk, 10) {
+      map.remove(key)
+      map.put(Seven { name: "{key.name}+" }, 0)
+    }
+  }
+
+  expect walk.has_ended() and map.values().all(value => value == 0)
+}
