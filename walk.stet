@@ -34,6 +34,28 @@ pub fn SpiralMap.read_slice<K, V, E>(self, edit walk: Walk<K>, limit: Size, show
   }
 }
 
+// The same, but `keep` may edit the values, and an entry that it refuses is removed at once, as
+// `remove` would. If it fails, that entry stays.
+pub fn SpiralMap.edit_slice<K, V, E>(
+  edit self,
+  edit walk: Walk<K>,
+  limit: Size,
+  keep: fn(K, edit V) -> Bool fails E,
+) fails E {
+  for _ in 0..limit {
+    if walk.has_ended() { return }
+    if @next_entry(edit walk) is some(index) {
+      edit entry = @entries.at(index)
+      if not keep(entry.key, edit entry.value) {
+        position = @position(@entries.at(index).key)
+        _ = @remove_entry(@remove_cell(@buckets.find_entry(position, index)))
+      }
+    }
+
+    _ = walk.waiting.pop()
+  }
+}
+
 // Returns the index of the key that's next, which stays waiting. This does only a little work, so
 // it returns none if that key has been removed, or if the next few spans have no keys.
 fn SpiralMap.next_entry(self, edit walk: Walk<K>) -> u32? {
