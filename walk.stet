@@ -66,12 +66,23 @@ fn SpiralMap.next_entry(self, edit walk: Walk<K>) -> u32? {
 
 const spans_at_once = 16
 
-// Passes a route's next few spans, and returns their keys.
+// Passes a route's next few spans, and returns their keys. It asks for all the buckets before it
+// reads any, and then for all the entries, so that the waits for memory overlap.
 fn SpiralMap.pass_keys(self, edit route: Route) -> List<K> {
+  var scout = copy route
+  for _ in 0..spans_at_once {
+    @buckets.prefetch((scout.advance(@buckets.count()) else break).first)
+  }
+
   var indexes = List<u32>()
   for _ in 0..spans_at_once {
     span = route.advance(@buckets.count()) else break
     @buckets.list_entries(span, edit indexes)
+  }
+
+  for index in indexes {
+    @entries.prefetch(index)
+    if K.has_short_copies { @copies.prefetch(index) }
   }
 
   indexes.map(index => @entries.at(index).key)
