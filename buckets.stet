@@ -4,7 +4,7 @@
 // block is empty, and the newest comes first in its chain. All of a chain's other blocks are full,
 // including the one in the slot.
 
-part proofs/chains, proofs/buckets, proofs/edits, proofs/steps
+part proofs/chains, proofs/buckets, proofs/edits, proofs/steps, proofs/spans
 
 import ./address { Bucket, BucketCount, Position, bucket_of, slot_of }
 import ./block {
@@ -133,14 +133,45 @@ pub inline fn Buckets.find(self, home: Home, is_wanted: fn(u32) -> Bool) -> Foun
 
 // Appends the entries whose positions are in a span, which has to lie within one bucket.
 pub fn Buckets.list_entries(self, span: Span, edit entries: List<u32>) {
+  spec is_ready = @is_valid() and span.is_in_one_bucket(@count())
+  claim if is_ready {
+    every item: Item {
+      if @is_only_with_its_entry(item) {
+        entries.count_of(item.entry)
+          == (old entries).count_of(item.entry)
+            + if span.has(item.position) { @count_of(item) } else { 0 }
+      }
+    }
+  }
+
   bucket = bucket_of(span.first, @count())
   mask = entry_mask(bucket.bit_width() - 1)
   var link = no_link
+  proof if is_ready { nothing_is_listed_yet(self, span, entries) }
   loop {
+    invariant if is_ready {
+      @chains().has_block(slot_of(bucket), link)
+        and @has_listed(span, link, @chains().block(slot_of(bucket), link), old entries, entries)
+    }
+
     var rest = copy @block(slot_of(bucket), link)
+    prove if is_ready { rest == @chains().block(slot_of(bucket), link) }
     while rest.size() > 0 {
+      invariant if is_ready {
+        @is_part_of_block(bucket, link, rest)
+          and @has_listed(span, link, rest, old entries, entries)
+      }
+
+      spec (before, listed) = (rest, entries)
       cell = rest.pop()
       if span.has(cell.position(bucket)) { entries.push(cell.entry(mask)) }
+      proof if is_ready {
+        cell_was_listed(self, span, link, before, rest, cell, old entries, listed, entries)
+      }
+    }
+
+    proof if is_ready {
+      block_was_listed(self, span, link, rest, old entries, entries)
     }
 
     link = rest.next()
