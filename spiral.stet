@@ -7,7 +7,7 @@
 
 pub module
 
-part walk, proofs/spiral, proofs/retain, proofs/laws
+part walk, proofs/spiral, proofs/retain, proofs/laws, proofs/walk, proofs/walk_laws
 
 import ./address { Position, quick_position_of }
 import ./block { Item, item_for }
@@ -15,7 +15,7 @@ import ./buckets { Buckets, Found, Spot }
 import ./hashing
 import ./loads
 import ./pages { Pages }
-import ./route { Route }
+import ./route { Route, Span }
 import ./short_text { ShortText, short_text_bytes, too_long }
 import ./turn { Home }
 
@@ -71,6 +71,8 @@ pub type SpiralMap<K: MapKey, V: Owned> {
   claim every pub method except [get, get_or_insert, get_or_insert_by] {
     if (old self).is_valid() { @is_valid() }
   }
+  // A walk relies on each key keeping its position.
+  claim every pub method except [get, get_or_insert, get_or_insert_by] { @seed == old @seed }
 
 // Maps with different seeds put the same keys in different buckets, if their hash uses its state.
 pub fn SpiralMap.new(loads: Loads = Loads {}, seed: u64 = 0) -> SpiralMap<K, V> {

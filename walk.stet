@@ -17,7 +17,11 @@ pub fn Walk.has_ended(self) -> Bool { @waiting.is_empty() and @route.has_ended()
 
 // Starts a walk. It meets each key that stays in the map exactly once, and no key twice, whatever
 // is done to the map between its slices.
-pub fn SpiralMap.walk(self) -> Walk<K> { Walk { route: Route.new(@size), waiting: [] } }
+pub fn SpiralMap.walk(self) -> Walk<K> {
+  claim @has_shown(result, []) and every key: K { @is_due(result, key) }
+
+  Walk { route: Route.new(@size), waiting: [] }
+}
 
 // Calls `show` with a walk's next entries, at most `limit` of them. It may show fewer, or none,
 // before the walk has ended. If `show` fails, that entry counts as not yet met.
@@ -43,22 +47,48 @@ pub fn SpiralMap.edit_slice<K, V, E>(
   keep: fn(K, edit V) -> Bool fails E,
 ) fails E {
   for _ in 0..limit {
+    invariant if (old self).is_valid() { @is_valid() }
+
     if walk.has_ended() { return }
     if @next_entry(edit walk) is some(index) {
+      spec before = self
       edit entry = @entries.at(index)
-      if not keep(entry.key, edit entry.value) {
-        position = @position(@entries.at(index).key)
-        _ = @remove_entry(@remove_cell(@buckets.find_entry(position, index)))
+      is_kept = keep(entry.key, edit entry.value) catch e {
+        proof if before.is_valid() { value_was_replaced(before, self, index) }
+        fail e
       }
+
+      proof if before.is_valid() { value_was_replaced(before, self, index) }
+      if not is_kept { @remove_at(index) }
     }
 
     _ = walk.waiting.pop()
   }
 }
 
+fn SpiralMap.remove_at(edit self, index: u32) {
+  spec was = old self
+  claim @seed == was.seed
+  claim if was.is_valid() and index < was.size {
+    @is_valid() and @differs_only_at(was, was.entries.items()[index].key, none)
+  }
+
+  position = @position(@entries.at(index).key)
+  _ = @remove_entry(@remove_cell(@buckets.find_entry(position, index)))
+}
+
 // Returns the index of the key that's next, which stays waiting. This does only a little work, so
 // it returns none if that key has been removed, or if the next few spans have no keys.
 fn SpiralMap.next_entry(self, edit walk: Walk<K>) -> u32? {
+  spec was = old walk
+  claim if @is_valid() {
+    if walk.waiting.last() is some(key) { @is_index_of(result, key) } else { result is none }
+  }
+
+  claim if @is_valid() {
+    @has_passed_keys(was.route, walk.route, was.waiting, walk.waiting)
+  }
+
   if walk.waiting.is_empty() { walk.waiting = @pass_keys(edit walk.route) }
   key: read K = try walk.waiting.last()
   @find_key(key, @home_of_key(key))
@@ -69,6 +99,9 @@ const spans_at_once = 16
 // Passes a route's next few spans, and returns their keys. It asks for all the buckets before it
 // reads any, and then for all the entries, so that the waits for memory overlap.
 fn SpiralMap.pass_keys(self, edit route: Route) -> List<K> {
+  claim if @is_valid() { @has_passed_keys(old route, route, [], result) }
+  claim (old route).has_ended() or route.passed > (old route).passed
+
   var scout = copy route
   for _ in 0..spans_at_once {
     @buckets.prefetch((scout.advance(@buckets.count()) else break).first)
@@ -76,8 +109,14 @@ fn SpiralMap.pass_keys(self, edit route: Route) -> List<K> {
 
   var indexes = List<u32>()
   for _ in 0..spans_at_once {
+    invariant if @is_valid() { @has_passed_entries(old route, route, indexes) }
+
+    spec (before, listed) = (route, indexes)
     span = route.advance(@buckets.count()) else break
     @buckets.list_entries(span, edit indexes)
+    proof if @is_valid() {
+      span_was_listed(self, old route, before, route, span, listed, indexes)
+    }
   }
 
   for index in indexes {
@@ -85,5 +124,22 @@ fn SpiralMap.pass_keys(self, edit route: Route) -> List<K> {
     if K.has_short_copies { @copies.prefetch(index) }
   }
 
-  indexes.map(index => @entries.at(index).key)
+  keys = indexes.map(index => @entries.at(index).key)
+  proof if @is_valid() { keys_were_copied(self, old route, route, indexes, keys) }
+  keys
+}
+
+// The claims are written in these terms, which are never compiled. Those about slices are in
+// proofs/walk_laws.stet, since a function's claims can't name the calls of its closure.
+
+// Whether a walk would still meet a key, if the key stayed in the map.
+spec fn SpiralMap.is_due(self, walk: Walk<K>, key: K) -> Bool {
+  walk.waiting.count_of(key) > 0 or not has_passed_key(walk.route, key, @seed)
+}
+
+// Whether a walk can have met these keys. None is there twice, and none is due again.
+spec fn SpiralMap.has_shown(self, walk: Walk<K>, met: [K]) -> Bool {
+  every key: K {
+    met.count_of(key) + walk.waiting.count_of(key) <= Int(has_passed_key(walk.route, key, @seed))
+  }
 }

@@ -20,6 +20,7 @@ internal fn writing_through_get_changes_one_key<K: MapKey, V: Owned>(
 ) {
   spec was = old map
   spec wanted = K.from_view(key)
+  claim map.seed == was.seed
   claim if was.is_valid() {
     map.is_valid()
       and map.differs_only_at(
@@ -50,6 +51,7 @@ internal fn get_or_insert_lends_the_keys_value<K: MapKey, V: Owned>(
     map.is_valid() and map.differs_only_at(was, wanted, some(later))
   }
 
+  claim map.seed == was.seed
   claim if was.is_valid() { map.has_stepped_as_due(was) }
   claim if was.is_valid() { map.has_put_in_order(was, wanted) }
 
@@ -82,6 +84,7 @@ internal fn get_or_insert_by_lends_the_keys_value<K: MapKey, V: Owned + Copy>(
 
   claim if fails { identical(map, was) }
 
+  claim map.seed == was.seed
   claim if was.is_valid() { map.has_stepped_as_due(was) }
   claim if was.is_valid() and succeeds { map.has_put_in_order(was, wanted) }
 

@@ -1,0 +1,100 @@
+// Why a walk copies each key once, as it passes the key's position.
+
+part of spiral
+
+spec fn has_passed_key<K: MapKey>(route: Route, key: K, seed: u64) -> Bool {
+  route.has_passed(item_of(key, seed, 0).position)
+}
+
+spec fn is_further(route: Route, before: Route) -> Bool {
+  every position: Position {
+    if before.has_passed(position) { route.has_passed(position) }
+  }
+}
+
+spec fn SpiralMap.is_between(self, key: K, before: Route, route: Route) -> Bool {
+  has_passed_key(route, key, @seed) and not has_passed_key(before, key, @seed)
+}
+
+// Whether `indexes` has each entry that's between two points of a route, once, and no other.
+spec fn SpiralMap.has_passed_entries(self, before: Route, route: Route, indexes: [u32]) -> Bool {
+  is_further(route, before) and every index: u32 {
+    indexes.count_of(index)
+      == Int(index < @entries.size and @is_between(@key_list()[index], before, route))
+  }
+}
+
+// Whether `keys` has gained each of the map's keys that's between two points of a route, once.
+spec fn SpiralMap.has_passed_keys(self, before: Route, route: Route, had: [K], keys: [K]) -> Bool {
+  is_further(route, before) and every key: K {
+    keys.count_of(key)
+      == had.count_of(key) + Int(not @lacks(key) and @is_between(key, before, route))
+  }
+}
+
+proof fn span_was_listed<K: MapKey, V: Owned>(
+  map: SpiralMap<K, V>,
+  first: Route,
+  before: Route,
+  route: Route,
+  span: Span,
+  listed: [u32],
+  indexes: [u32],
+) {
+  require map.is_valid(), map.has_passed_entries(first, before, listed)
+  require every position: Position {
+    Int(route.has_passed(position)) == Int(before.has_passed(position)) + Int(span.has(position))
+  }
+
+  require every item: Item {
+    if map.buckets.is_only_with_its_entry(item) {
+      indexes.count_of(item.entry)
+        == listed.count_of(item.entry)
+          + if span.has(item.position) { map.buckets.count_of(item) } else { 0 }
+    }
+  }
+
+  claim map.has_passed_entries(first, route, indexes)
+
+  keys = map.key_list()
+  prove every index: u32 {
+    indexes.count_of(index)
+      == Int(index < map.entries.size and map.is_between(keys[index], first, route))
+  } by {
+    item = if index < keys.size {
+      item_of(keys[index], map.seed, index)
+    } else {
+      item_for(0, index)
+    }
+
+    prove map.buckets.is_only_with_its_entry(item)
+    prove map.buckets.count_of(item) == Int(index < keys.size)
+  }
+}
+
+proof fn keys_were_copied<K: MapKey, V: Owned>(
+  map: SpiralMap<K, V>,
+  before: Route,
+  route: Route,
+  indexes: [u32],
+  keys: [K],
+) {
+  require map.is_valid(), map.has_passed_entries(before, route, indexes), keys.size == indexes.size
+  require every n in 0..keys.size {
+    indexes[n] < map.entries.size and identical(keys[n], map.entries.items()[indexes[n]].key)
+  }
+
+  claim map.has_passed_keys(before, route, [], keys)
+
+  prove every key: K {
+    keys.count_of(key) == Int(not map.lacks(key) and map.is_between(key, before, route))
+  } by {
+    if map.lacks(key) {
+      prove every n in 0..keys.size { not identical(keys[n], key) }
+    } else {
+      index = u32(map.index_of(key))
+      prove every n in 0..keys.size { identical(keys[n], key) == (indexes[n] == index) }
+      prove keys.count_of(key) == indexes.count_of(index)
+    }
+  }
+}
