@@ -157,6 +157,7 @@ pub fn Buckets.list_entries(self, span: Span, edit entries: List<u32>) {
     var rest = copy @block(slot_of(bucket), link)
     prove if is_ready { rest == @chains().block(slot_of(bucket), link) }
     while rest.size() > 0 {
+      // The span's entries have been listed, but for those in `rest` and in the later blocks.
       invariant if is_ready {
         @is_part_of_block(bucket, link, rest)
           and @has_listed(span, link, rest, old entries, entries)

@@ -109,6 +109,7 @@ fn SpiralMap.pass_keys(self, edit route: Route) -> List<K> {
 
   var indexes = List<u32>()
   for _ in 0..spans_at_once {
+    // Each entry that has been passed is listed once.
     invariant if @is_valid() { @has_passed_entries(old route, route, indexes) }
 
     spec (before, listed) = (route, indexes)

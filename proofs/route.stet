@@ -12,30 +12,20 @@ proof fn span_is_next(route: Route, place: u32, shared_bits: Int) {
     (first <= position <= first | low_bits)
       == (place <= route.reorder(position) <= place | low_bits)
   } by {
-    stretch_bits = route.stretch_bits
-    high = ~(u32.max_value() >> stretch_bits)
     other = route.reorder(position)
     reordering_twice_changes_nothing(route, place)
-    reordering_twice_changes_nothing(route, position)
-    stretches_stay_together(route, place, other)
-    stretches_stay_together(route, position, first)
-    order_within_a_stretch(place, other, first, position, stretch_bits, shared_bits)
+    order_within_a_stretch(place, other, first, position, route.stretch_bits, shared_bits)
   }
 }
 
 proof fn reordering_twice_changes_nothing(route: Route, number: u32) {
   spec low_bits = u32.max_value() >> route.stretch_bits
-  claim route.reorder(route.reorder(number)) == number by { cases route.stretch_bits }
-  claim route.reorder(number) & low_bits == number & low_bits by { cases route.stretch_bits }
+  claim route.reorder(route.reorder(number)) == number
+  claim route.reorder(number) & low_bits == number & low_bits
 }
 
-proof fn stretches_stay_together(route: Route, a: u32, b: u32) {
-  spec low_bits = u32.max_value() >> route.stretch_bits
-  claim if a ^ b <= low_bits { route.reorder(a) ^ route.reorder(b) <= low_bits } by {
-    cases route.stretch_bits
-  }
-}
-
+// Whether one number is in another's span depends only on their low bits, and on whether they share
+// a stretch.
 proof fn order_within_a_stretch(
   a: u32,
   b: u32,

@@ -43,12 +43,6 @@ proof fn next_block_is_counted(chains: Chains, link: Link, bucket: Bucket, item:
   if next == no_link {
     prove every k in 0..chains.overflow.size { chains.count_if_after(k, link, bucket, item) == 0 }
   } else {
-    prove every k in 0..chains.overflow.size {
-      k == next - 1
-        or chains.count_if_after(k, link, bucket, item)
-          == chains.count_if_after(k, next, bucket, item)
-    }
-
     sum_differs_at(
       range_list(0, chains.overflow.size),
       next - 1,
@@ -144,12 +138,6 @@ proof fn cell_was_listed(
   one_bucket_covers(popped.position, bucket, buckets.count())
   prove buckets.count_of(popped) > 0
   prove entries == if span.has(popped.position) { listed + [popped.entry] } else { listed }
-  prove every item: Item {
-    if buckets.is_only_with_its_entry(item) {
-      entries.count_of(item.entry)
-        == listed.count_of(item.entry) + Int(item == popped and span.has(item.position))
-    }
-  }
 }
 
 proof fn block_was_listed(
@@ -183,7 +171,6 @@ proof fn block_was_listed(
   }
 
   empty_block_has_no_items(rest)
-  no_block_is_skipped(chains, slot_of(bucket), link)
   prove every item: Item {
     chains.count_after(link, bucket, item)
       == if next == no_link {

@@ -89,9 +89,7 @@ proof fn keys_were_copied<K: MapKey, V: Owned>(
   prove every key: K {
     keys.count_of(key) == Int(not map.lacks(key) and map.is_between(key, before, route))
   } by {
-    if map.lacks(key) {
-      prove every n in 0..keys.size { not identical(keys[n], key) }
-    } else {
+    if not map.lacks(key) {
       index = u32(map.index_of(key))
       prove every n in 0..keys.size { identical(keys[n], key) == (indexes[n] == index) }
       prove keys.count_of(key) == indexes.count_of(index)
