@@ -42,6 +42,10 @@ fn main() {
   check(map.memory().overflow_blocks > 10_000, "some of its buckets overflow")
   check_keys(map, 0, keys)
 
+  // A walk is partly done before the table shrinks, and the rest after.
+  var walk = map.walk(), times_met = List.filled(keys, u8(0))
+  map.read_slice(edit walk, keys / 2, (key, _) => { times_met[key.number] += 1 })
+
   fewest_buckets = first_deep_count - first_deep_count / 16
   removals = keys - fewest_buckets
   for n in 0..removals {
@@ -50,4 +54,8 @@ fn main() {
 
   check(map.bucket_count() == fewest_buckets, "the table shrinks back below 2^23 buckets")
   check_keys(map, removals, keys)
+
+  map.read_slice(edit walk, keys, (key, _) => { times_met[key.number] += 1 })
+  check(walk.has_ended() and times_met.all(n => n <= 1), "a walk meets no key twice")
+  check(times_met[removals..].all(n => n == 1), "a walk meets each key that stays")
 }

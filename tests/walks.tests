@@ -1,4 +1,5 @@
 // Walks through maps in slices, written as a caller would write them.
+import sim
 import spiral { Hash, Loads, SpiralMap, Walk }
 
 fn numbers(count: Size) -> List<Int> { List.filled_by(count, n => n) }
@@ -110,6 +111,18 @@ test "a walk shows nothing more once the map is emptied" {
   expect not read_keys(map, edit walk, 100).is_empty()
   map.clear()
   expect read_to_end(map, edit walk, 100, 300).is_empty()
+}
+
+test "a walk asks for little memory at any size, even if the map grows manyfold" {
+  (first_size, size) = each((1000, 1000), (50_000, 50_000), (0, 50_000))
+  var map = map_of(first_size), walk = map.walk(), met = 0
+  expect sim.bytes_allocated(() => { walk = map.walk() }) == 0
+  for key in first_size..size { map.put(key, key) }
+  while not walk.has_ended() {
+    expect sim.bytes_allocated(() => map.read_slice(edit walk, 1, (_, _) => { met += 1 })) < 4000
+  }
+
+  expect met == size
 }
 
 data Refused {}
