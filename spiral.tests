@@ -339,3 +339,19 @@ test "a caller's own type can have a view" {
   map.get_or_insert("a", 0) += 1
   expect map.get("a") == 2 and map.remove("b") is none
 }
+
+test "a slice passes about as many spans as its limit, even if they're all empty" {
+  (limit, is_editing) = (each(1, 16, 100), each(false, true))
+  var map = SpiralMap<Int, Int>.new()
+  for n in 0..2048 { map.put(n, n) }
+  var walk = map.walk()
+  map.clear()
+  if is_editing {
+    map.edit_slice(edit walk, limit, (_, edit _) => true)
+  } else {
+    map.read_slice(edit walk, limit, (_, _) => {})
+  }
+
+  // The route has 1,024 stretches.
+  expect walk.route.passed == limit.round_up(spans_at_once) << 22
+}

@@ -27,8 +27,9 @@ pub fn SpiralMap.walk(self) -> Walk<K> {
 // before the walk has ended. If `show` fails, that entry counts as not yet met.
 pub fn SpiralMap.read_slice<K, V, E>(self, edit walk: Walk<K>, limit: Size, show: fn(K, V) fails E)
     fails E {
+  var spans = 0
   for _ in 0..limit {
-    if walk.has_ended() { return }
+    if not walk.may_go_on(edit spans, limit) { return }
     if @next_entry(edit walk) is some(index) {
       entry: read Entry<K, V> = @entries.at(index)
       show(entry.key, entry.value)
@@ -46,10 +47,11 @@ pub fn SpiralMap.edit_slice<K, V, E>(
   limit: Size,
   keep: fn(K, edit V) -> Bool fails E,
 ) fails E {
+  var spans = 0
   for _ in 0..limit {
     invariant if (old self).is_valid() { @is_valid() }
 
-    if walk.has_ended() { return }
+    if not walk.may_go_on(edit spans, limit) { return }
     if @next_entry(edit walk) is some(index) {
       spec before = self
       edit entry = @entries.at(index)
@@ -75,6 +77,15 @@ fn SpiralMap.remove_at(edit self, index: u32) {
 
   position = @position(@entries.at(index).key)
   _ = @remove_entry(@remove_cell(@buckets.find_entry(position, index)))
+}
+
+// Whether a slice may try for another entry, and counts the spans that it will pass. Those are held
+// to about the limit too, since most of them are empty once the map has shrunk.
+fn Walk.may_go_on(self, edit spans: Int, limit: Size) -> Bool {
+  if not @waiting.is_empty() { return true }
+  if @route.has_ended() or spans >= limit { return false }
+  spans += spans_at_once
+  true
 }
 
 // Returns the index of the key that's next, which stays waiting. This does only a little work, so

@@ -80,6 +80,11 @@ internal fn take_a_reading_slice<K: MapKey, V: Owned + Copy>(
   }
 
   map.read_slice(edit walk, limit, (key, value) => {
+    // The proof takes a long search without this.
+    invariant if is_ready {
+      every each: K { met.count_of(each) >= (old met).count_of(each) }
+    }
+
     if met.size == fail_at { fail Stopped {} }
     met.push(key)
     if key == watched { seen = value }
