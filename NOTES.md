@@ -39,13 +39,7 @@
 - `retain` visits the entries from last to first. If its closure fails, the removals so far stand.
   It frees the entries that it removes up to 32 at a time, and all of them before it ends.
 - `clear` keeps the thresholds and the seed, and sets the counts of steps back to 0.
-- A walk always ends, in a number of slices that's in proportion to the map's largest size divided
-  by the limit. Starting one is as quick at any size, and its memory doesn't grow with the map.
-- An editing slice's removals leave the order, steps and memory that `remove` would, in the order
-  met.
+- Starting a walk is as quick at any size, and asks for no memory.
 - If a slice's closure edits a value and then fails, the edit stands, and the entry is shown again.
-- A walk's order goes by the keys' hashes and the map's size at its start, and not by the limits.
-  The same calls give the same order.
-- A map that's filled in a walk's order has level lookups, whatever its seed and the first map's
-  thresholds, unless the first map grows manyfold during the walk.
+- A walk's order through a map that's left alone doesn't depend on the limits.
 - A map with another seed is the wrong map for a walk, even in the same variable.

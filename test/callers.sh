@@ -1,5 +1,6 @@
 #!/bin/sh
-# Writes programs that import the package, and sees what the compiler makes of their keys.
+# Writes programs that import the package, and sees what the compiler makes of their keys. It also
+# runs two of the examples in README.md.
 set -eu
 
 package=$PWD
@@ -75,3 +76,8 @@ try_key 'type Name<T> = distinct Text' 'Name<T>' 'Name<Int>' 'Name(text)' 'Str(s
 awk '/^```/ { fences++; next } fences == 3' "$package/README.md" |
   sed 's,you/spiral,spiral,' > main.stet
 expect_output 35
+
+# Its third is the sweep.
+awk '/^```/ { fences++; next } fences == 5' "$package/README.md" |
+  sed 's,you/spiral,spiral,' > main.stet
+expect_output 500
