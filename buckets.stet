@@ -155,7 +155,6 @@ pub fn Buckets.list_entries(self, span: Span, edit entries: List<u32>) {
     }
 
     var rest = copy @block(slot_of(bucket), link)
-    prove if is_ready { rest == @chains().block(slot_of(bucket), link) }
     while rest.size() > 0 {
       // The span's entries have been listed, but for those in `rest` and in the later blocks.
       invariant if is_ready {

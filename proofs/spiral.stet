@@ -203,8 +203,6 @@ proof fn key_has_a_cell<K: MapKey, V: Owned>(map: SpiralMap<K, V>, key: K) {
       and map.buckets.count_of(item_for(position_of_hash<K>(key.hash(map.seed)), index)) > 0
   }
 
-  prove hashing.is_lawful_key(key)
-
   if map.key_list().find_where(each => identical(each, key)) is some(index) {
     item = item_of(map.key_list()[index], map.seed, index)
     prove item.entry == index and map.buckets.count_of(item) > 0

@@ -315,9 +315,6 @@ proof fn count_after_unsplit(
     }
 
     prove now.block(slot, 0).count(merged, item) == was.block(slot, 0).count(2 * merged, item)
-    prove every k in 0..was.overflow.size {
-      now.overflow[k].count(slot, merged, item) == was.overflow[k].count(slot, 2 * merged, item)
-    }
   } else {
     address.slots_are_not_shared(merged, bucket, merged)
   }
