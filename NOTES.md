@@ -1,11 +1,11 @@
 # Notes
 
 ## Open questions
-- A walk should end in a number of slices that goes by the map's largest size, and never meet a key
-  twice. But the map may not store more for each key, so a walk can't tell a new key from one that
-  has stayed. A caller who knows the hash can therefore keep crowding keys into the bucket that the
-  walk will read next, and it meets them all. It still ends, but later. Is it enough that a keyed
-  hash stops this, as it does other attacks?
+- A walk has to keep rules 8 and 9 across a change of seed, without more memory for each key. So it
+  goes through the map again under each new seed, and skips the keys that it has already passed. It
+  ends once it has been all the way through under one seed. If the map keeps getting seeds that it
+  has never had, each sooner than that, the walk doesn't end until they stop. Is that all right,
+  given that a new seed is rare?
 
 ## Rules that must always hold
 1. I can find every key that I put in and haven't removed, with its latest value, and no other key.
@@ -22,6 +22,8 @@
 8. A walk meets every key that stays in the map exactly once, and no key twice, whatever I do between
    slices.
 9. A slice shows no more entries than its limit, and never stops for the whole table.
+10. A new seed loses no key, and changes no value.
+11. Once the seed is changed, lookups go by the new seed alone.
 
 ## Other rules
 - A probe is the reading of one block of up to 11 keys, and not the comparing of one key.
@@ -38,8 +40,10 @@
   the copies of Text keys.
 - `retain` visits the entries from last to first. If its closure fails, the removals so far stand.
   It frees the entries that it removes up to 32 at a time, and all of them before it ends.
-- `clear` keeps the thresholds and the seed, and sets the counts of steps back to 0.
+- `clear` keeps the thresholds and the latest seed, and sets the counts of steps back to 0.
 - Starting a walk is as quick at any size, and asks for no memory.
 - If a slice's closure edits a value and then fails, the edit stands, and the entry is shown again.
 - A walk's order through a map that's left alone doesn't depend on the limits.
-- A map with another seed is the wrong map for a walk, even in the same variable.
+- `reseed` gives back the old buckets before it makes the new ones. Their free room may differ.
+- A walk remembers each seed that it has gone by, until it's dropped. If the map goes back to one of
+  them, the walk goes on from where it had got to under that seed.
