@@ -71,8 +71,10 @@ pub type SpiralMap<K: MapKey, V: Owned> {
   claim every pub method except [get, get_or_insert, get_or_insert_by] {
     if (old self).is_valid() { @is_valid() }
   }
-  // A walk relies on each key keeping its position.
-  claim every pub method except [get, get_or_insert, get_or_insert_by] { @seed == old @seed }
+  // Only a new seed changes a key's position.
+  claim every pub method except [get, get_or_insert, get_or_insert_by, reseed] {
+    @seed == old @seed
+  }
 
 // Maps with different seeds put the same keys in different buckets, if their hash uses its state.
 pub fn SpiralMap.new(loads: Loads = Loads {}, seed: u64 = 0) -> SpiralMap<K, V> {
@@ -220,6 +222,21 @@ pub fn SpiralMap.clear(edit self) {
   claim @loads == old @loads and @seed == old @seed and @steps == Steps {}
 
   self = SpiralMap.new(@loads, @seed)
+}
+
+// Places every key by a new seed, and leaves the entries, their order and the number of buckets as
+// they are. This pauses to hash every key, unless the map has that seed already.
+pub fn SpiralMap.reseed(edit self, seed: u64) {
+  if seed == @seed { return }
+  count = @buckets.count()
+  @seed = seed
+  @last_cell = none
+  @buckets = Buckets.new()
+  while @buckets.count() < count { _ = @buckets.grow() }
+  for index in 0..@size {
+    home = @home_of_key(@entries.at(index).key)
+    @buckets.add(home, u32(index))
+  }
 }
 
 // Goes through the entries without copying them, as in "for (key, value) in map.iter()".

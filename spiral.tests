@@ -19,7 +19,15 @@ Clashing is Hash {
 
 // A run covers neighboring keys, so that a short list of steps makes a table grow and shrink.
 type Run = Int where 1 <= it <= 64
-type Step = put(u8, Run) | remove(u8, Run) | increment(u8, Run) | keep_multiples(Run) | clear
+
+type Step =
+  | put(u8, Run)
+  | remove(u8, Run)
+  | increment(u8, Run)
+  | keep_multiples(Run)
+  | reseed(u64)
+  | clear
+
 type Script = List<Step> where it.size <= 24
 
 fn keys_from(first: u8, count: Int, group_size: Int) -> List<Clashing> {
@@ -57,6 +65,7 @@ fn expect_same_as_map(steps: [Step], loads: Loads, seed: u64, group_size: Int) {
           if key.id % factor == 0 { model[key] += 1 } else { model.swap_remove(key) }
         }
       }
+      :reseed(new_seed) => map.reseed(new_seed)
       :clear => {
         map.clear()
         model.clear()

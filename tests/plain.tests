@@ -20,10 +20,19 @@ fn PlainMap.keys_in(self, bucket: Int) -> Int {
   @positions.count((_, position) => bucket_of(position, @bucket_count) == bucket)
 }
 
-fn PlainMap.put(edit self, key: K, value: Int) -> Int? {
+fn PlainMap.place(edit self, key: K) {
   // A caller's own hash is spread by hashing it as a number.
   hash = key.hash(@seed)
   @positions.put(key, position_of(if @has_own_hash { hash.hash(0) } else { hash }))
+}
+
+fn PlainMap.reseed(edit self, seed: u64) {
+  @seed = seed
+  for key in @entries.keys() { @place(key) }
+}
+
+fn PlainMap.put(edit self, key: K, value: Int) -> Int? {
+  @place(key)
   if @positions.size > Int(@loads.grow_above) * @bucket_count {
     @steps.keys_moved += @keys_in(@bucket_count)
     @steps.grown += 1
@@ -84,6 +93,12 @@ fn Pair.drop_multiples(edit self, factor: Int) {
   }
 }
 
+fn Pair.reseed(edit self, seed: u64) {
+  @map.reseed(seed)
+  @plain.reseed(seed)
+  @expect_same()
+}
+
 fn Pair.expect_same(self) {
   expect @map.keys() == @plain.entries.keys() and @map.values() == @plain.entries.values()
   var listed = List<(K, Int)>()
@@ -109,6 +124,7 @@ fn compare_jobs<K: MapKey>(
   }
 
   pair.expect_same()
+  pair.reseed(u64(pick(4)))
   for n in 0..count {
     old_key = pick(2 * count)
     expect pair.map.remove(view_of(old_key)) == pair.plain.remove(key_for(old_key))
@@ -121,6 +137,7 @@ fn compare_jobs<K: MapKey>(
   pair.expect_same()
   pair.drop_multiples(1 + pick(4))
   pair.expect_same()
+  pair.reseed(u64(pick(4)))
   for n in 0..2 * count {
     expect pair.map.remove(view_of(n)) == pair.plain.remove(key_for(n))
     if n % 128 == 0 { pair.expect_same() }
