@@ -49,6 +49,12 @@ pub fn Route.has_ended(self) -> Bool {
   @passed == position_count
 }
 
+pub fn Route.is_past(self, position: Position) -> Bool {
+  claim result == @has_passed(position)
+
+  @reorder(position) < @passed
+}
+
 pub spec fn Route.has_passed(self, position: Position) -> Bool {
   opaque
   @reorder(position) < @passed

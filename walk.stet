@@ -3,25 +3,35 @@
 // A removal moves an entry, so a walk can't keep its place among those. It follows a route through
 // the positions instead, and copies the keys that it passes, a few at a time, to be met next. A key
 // is only copied as its position is passed, which happens once, so no key is met twice.
+//
+// A new seed changes every position, so the walk then starts a new route, and leaves out the keys
+// that it had passed under an earlier seed.
 
 part of spiral
 
 // A place in a walk. It borrows nothing, and the map knows nothing of it.
 pub type Walk<K: MapKey> {
-  route: Route,
+  leg: Leg,
+  // A leg for each other seed that the walk has gone by, with the latest last.
+  earlier: List<Leg>,
   // The keys that have been passed but not yet met. The last is next.
   waiting: List<K>,
 }
 
-pub fn Walk.has_ended(self) -> Bool { @waiting.is_empty() and @route.has_ended() }
+// How far a walk has got through the positions that one seed gives.
+type Leg { seed: u64, route: Route }
+
+pub fn Walk.has_ended(self) -> Bool { @waiting.is_empty() and @leg.route.has_ended() }
 
 // Starts a walk. It meets each key that stays in the map exactly once, and no key twice, whatever
 // is done to the map between its slices.
 pub fn SpiralMap.walk(self) -> Walk<K> {
   claim @has_shown(result, []) and every key: K { @is_due(result, key) }
 
-  Walk { route: Route.new(@size), waiting: [] }
+  Walk { leg: @new_leg(), earlier: [], waiting: [] }
 }
+
+fn SpiralMap.new_leg(self) -> Leg { Leg { seed: @seed, route: Route.new(@size) } }
 
 // Calls `show` with a walk's next entries, at most `limit` of them. It may show fewer, or none,
 // before the walk has ended. If `show` fails, that entry counts as not yet met.
@@ -83,8 +93,10 @@ fn SpiralMap.remove_at(edit self, index: u32) {
 // to about the limit too, since most of them are empty once the map has shrunk.
 fn Walk.may_go_on(self, edit spans: Int, limit: Size) -> Bool {
   if not @waiting.is_empty() { return true }
-  if @route.has_ended() or spans >= limit { return false }
-  spans += spans_at_once
+  if @leg.route.has_ended() or spans >= limit { return false }
+
+  // Hashing those spans' keys by an earlier seed takes about as long as passing one more.
+  spans += spans_at_once + @earlier.size
   true
 }
 
@@ -97,12 +109,40 @@ fn SpiralMap.next_entry(self, edit walk: Walk<K>) -> u32? {
   }
 
   claim if @is_valid() {
-    @has_passed_keys(was.route, walk.route, was.waiting, walk.waiting)
+    @has_passed_keys(was.leg.route, walk.leg.route, was.waiting, walk.waiting)
   }
 
-  if walk.waiting.is_empty() { walk.waiting = @pass_keys(edit walk.route) }
+  if walk.waiting.is_empty() {
+    if walk.leg.seed != @seed { @change_legs(edit walk) }
+    walk.waiting = @pass_keys(edit walk.leg.route)
+    if not walk.earlier.is_empty() {
+      walk.waiting.retain(key => not was_passed(key, walk.earlier))
+    }
+  }
+
   key: read K = try walk.waiting.last()
   @find_key(key, @home_of_key(key))
+}
+
+// Has a walk go by this map's seed, from where it had got to if it has gone by that seed before.
+fn SpiralMap.change_legs(self, edit walk: Walk<K>) {
+  leg = if walk.earlier.find_where(each => each.seed == @seed) is some(index) {
+    walk.earlier.remove(index)
+  } else {
+    @new_leg()
+  }
+
+  walk.earlier.push(replace(edit walk.leg, leg))
+}
+
+// This tries the latest leg first, so that each leg hashes a key about once in all.
+fn was_passed<K: MapKey>(key: K, legs: [Leg]) -> Bool {
+  for leg in reverse legs {
+    // A cell leaves out its position's lowest bit.
+    if leg.route.is_past(position_of_hash<K>(key.hash(leg.seed)) & ~1) { return true }
+  }
+
+  false
 }
 
 const spans_at_once = 16
@@ -146,12 +186,13 @@ fn SpiralMap.pass_keys(self, edit route: Route) -> List<K> {
 
 // Whether a walk would still meet a key, if the key stayed in the map.
 spec fn SpiralMap.is_due(self, walk: Walk<K>, key: K) -> Bool {
-  walk.waiting.count_of(key) > 0 or not has_passed_key(walk.route, key, @seed)
+  walk.waiting.count_of(key) > 0 or not has_passed_key(walk.leg.route, key, @seed)
 }
 
 // Whether a walk can have met these keys. None is there twice, and none is due again.
 spec fn SpiralMap.has_shown(self, walk: Walk<K>, met: [K]) -> Bool {
   every key: K {
-    met.count_of(key) + walk.waiting.count_of(key) <= Int(has_passed_key(walk.route, key, @seed))
+    met.count_of(key) + walk.waiting.count_of(key)
+      <= Int(has_passed_key(walk.leg.route, key, @seed))
   }
 }

@@ -183,6 +183,6 @@ spec fn SpiralMap.has_edits(
 
 // A route has only so many positions, so this can't go on forever.
 spec fn Walk.is_nearer_its_end(self, before: Walk<K>) -> Bool {
-  @route.passed > before.route.passed
-    or (@route.passed == before.route.passed and @waiting.size < before.waiting.size)
+  @leg.route.passed > before.leg.route.passed
+    or (@leg.route.passed == before.leg.route.passed and @waiting.size < before.waiting.size)
 }

@@ -15,7 +15,10 @@ type Limit = Int where 0 <= it <= 40
 // An editing slice keeps the multiples of `factor`. Either kind fails once it has met `fail_after`.
 data Slice { walker: Bool, is_editing: Bool, limit: Limit, factor: Run, fail_after: Limit? }
 
-type Step = put(u8, Run) | remove(u8, Run) | slice(Slice) | restart(Bool) | clear
+// There are few seeds, so that a map often goes back to one.
+type Seed = u64 where it < 5
+
+type Step = put(u8, Run) | remove(u8, Run) | slice(Slice) | restart(Bool) | reseed(Seed) | clear
 type Script = List<Step> where it.size <= 40
 
 // `stayed` has the keys that have been in the map ever since the walk started.
@@ -106,6 +109,10 @@ test "walks keep their rules whatever is done between slices" (
         }
         :slice(slice) => world.take_slice(slice)
         :restart(walker) => world.walkers[Int(walker)] = world.new_walker()
+        :reseed(new_seed) => {
+          world.map.reseed(new_seed)
+          world.twin.reseed(new_seed)
+        }
         :clear => {
           world.map.clear()
           world.twin.clear()

@@ -125,6 +125,43 @@ test "a walk asks for little memory at any size, even if the map grows manyfold"
   expect met == size
 }
 
+test "a walk meets each key once, wherever in it the map gets a new seed" {
+  limit = each(1, 7)
+  for slices in 0..=100 / limit + 1 {
+    var map = map_of(100), walk = map.walk(), met = List<Int>()
+    for _ in 0..slices { met.append(read_keys(map, edit walk, limit)) }
+    had_ended = walk.has_ended()
+    map.reseed(12_345)
+    expect read_keys(map, edit walk, 0).is_empty() and walk.has_ended() == had_ended
+    met.append(read_to_end(map, edit walk, limit, if had_ended { 0 } else { 300 / limit }))
+    expect met.sorted() == numbers(100)
+  }
+}
+
+test "a key that's put back after a new seed isn't met again" {
+  var map = map_of(1000), walk = map.walk(), met = List<Int>()
+  for seed in 1..=50 {
+    met.append(read_keys(map, edit walk, 10))
+    map.clear()
+    map.reseed(u64(seed) << 32)
+    for key in 0..1000 { map.put(key, key) }
+  }
+
+  met.append(read_to_end(map, edit walk, 10, 300))
+  expect met.sorted() == numbers(1000)
+}
+
+test "a walk ends though the map changes between a few seeds after every slice" {
+  seeds = each(2, 3)
+  var map = map_of(1000), walk = map.walk(), met = List<Int>()
+  for slice in 1..=seeds * 100 {
+    met.append(read_keys(map, edit walk, 10))
+    map.reseed(u64(slice % seeds) << 32)
+  }
+
+  expect walk.has_ended() and met.sorted() == numbers(1000)
+}
+
 data Refused {}
 
 test "an entry that a reading slice fails on is shown again, with its latest value" {
@@ -243,6 +280,49 @@ test "a failure keeps the removals before it, and the entry with its edit" {
 
   expect map.size == 81 and map.get(shown[19]) == -1 and not shown[..19].any(key => map.has(key))
   expect read_keys(map, edit walk, 1) == [shown[19]]
+}
+
+test "an entry that a slice failed on is shown next, even after a new seed" {
+  var map = map_of(100), walk = map.walk(), refused = -1
+  expect map.read_slice(edit walk, 50, (key, _) => {
+    refused = key
+    fail Refused {}
+  }) fails Refused {}
+
+  map.reseed(12_345)
+  met = read_to_end(map, edit walk, 10, 30)
+  expect met[0] == refused and met.sorted() == numbers(100)
+}
+
+test "an editing walk changes each value once, across new seeds" {
+  var map = map_of(10_000), walk = map.walk()
+  for slice in 0..400 {
+    _ = edit_keys(edit map, edit walk, 100, key => key % 10 == 0)
+    if slice is 20 | 50 | 51 { map.reseed(u64(slice) << 32) }
+  }
+
+  expect walk.has_ended() and map.size == 1000
+  for key in 0..10_000 by 10 { expect map.get(key) == key + 1 }
+}
+
+// These all collide under the seed 0, and under no other.
+data Numbered { number: Int }
+
+Numbered is Hash {
+  fn hash(self, state: u64) -> u64 {
+    if state == 0 { 7 } else { u64(@number) }
+  }
+}
+
+test "a walk meets each key once if a new seed spreads them, crowds them or moves none" {
+  (first_seed, seed) = each((0, 1), (1, 0), (1, 2))
+  var map = SpiralMap<Numbered, Int>.new(seed: u64(first_seed))
+  for number in 0..1000 { map.put(Numbered { number }, number) }
+  var walk = map.walk(), met = List<Numbered>()
+  for _ in 0..each(1, 50) { met.append(read_keys(map, edit walk, 10)) }
+  map.reseed(u64(seed))
+  met.append(read_to_end(map, edit walk, 10, 300))
+  expect met.map(key => key.number).sorted() == numbers(1000)
 }
 
 test "an editing walk can remove every one of the keys with equal hashes" {
