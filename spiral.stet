@@ -227,13 +227,33 @@ pub fn SpiralMap.clear(edit self) {
 // Places every key by a new seed, and leaves the entries, their order and the number of buckets as
 // they are. This pauses to hash every key, unless the map has that seed already.
 pub fn SpiralMap.reseed(edit self, seed: u64) {
+  spec was = old self
+
+  // A valid map has just the cells that its seed gives, and the lookups' claims follow from that.
+  claim @seed == seed and if was.is_valid() { @is_valid() }
+  claim every key: K { identical(@value_of(key), was.value_of(key)) }
+  claim identical(@entries, was.entries) and @size == was.size
+  claim @loads == was.loads and @bucket_count() == was.bucket_count() and @steps == was.steps
+  claim if seed == was.seed { identical(self, was) }
+
   if seed == @seed { return }
-  count = @buckets.count()
   @seed = seed
   @last_cell = none
+  count = @buckets.count()
   @buckets = Buckets.new()
-  while @buckets.count() < count { _ = @buckets.grow() }
+  while @buckets.count() < count {
+    invariant @buckets.is_valid() and @buckets.count() <= count
+    invariant every item: Item { @buckets.count_of(item) == 0 }
+
+    _ = @buckets.grow()
+  }
+
   for index in 0..@size {
+    invariant @buckets.count() == was.bucket_count()
+    invariant if was.is_valid() {
+      @buckets.is_valid() and has_cells_for(@buckets, was.key_list()[..index], seed, none)
+    }
+
     home = @home_of_key(@entries.at(index).key)
     @buckets.add(home, u32(index))
   }
