@@ -17,6 +17,7 @@ pub type Walk<K: MapKey> {
   // The keys that have been passed but not yet met. The last is next.
   waiting: List<K>,
 }
+  claim every leg in @earlier { not leg.route.has_ended() }
 
 // How far a walk has got through the positions that one seed gives.
 type Leg { seed: u64, route: Route }
@@ -26,7 +27,7 @@ pub fn Walk.has_ended(self) -> Bool { @waiting.is_empty() and @leg.route.has_end
 // Starts a walk. It meets each key that stays in the map exactly once, and no key twice, whatever
 // is done to the map between its slices.
 pub fn SpiralMap.walk(self) -> Walk<K> {
-  claim @has_shown(result, []) and every key: K { @is_due(result, key) }
+  claim result.has_shown([]) and every key: K { result.is_due(key) }
 
   Walk { leg: @new_leg(), earlier: [], waiting: [] }
 }
@@ -103,13 +104,18 @@ fn Walk.may_go_on(self, edit spans: Int, limit: Size) -> Bool {
 // Returns the index of the key that's next, which stays waiting. This does only a little work, so
 // it returns none if that key has been removed, or if the next few spans have no keys.
 fn SpiralMap.next_entry(self, edit walk: Walk<K>) -> u32? {
+  proved require not walk.has_ended()
+
   spec was = old walk
   claim if @is_valid() {
     if walk.waiting.last() is some(key) { @is_index_of(result, key) } else { result is none }
   }
 
-  claim if @is_valid() {
-    @has_passed_keys(was.leg.route, walk.leg.route, was.waiting, walk.waiting)
+  claim if @is_valid() { @has_queued_keys(was, walk) }
+  claim if was.waiting.is_empty() {
+    walk.has_gone_further(was, @seed)
+  } else {
+    identical(walk, was)
   }
 
   if walk.waiting.is_empty() {
@@ -126,7 +132,15 @@ fn SpiralMap.next_entry(self, edit walk: Walk<K>) -> u32? {
 
 // Has a walk go by this map's seed, from where it had got to if it has gone by that seed before.
 fn SpiralMap.change_legs(self, edit walk: Walk<K>) {
-  leg = if walk.earlier.find_where(each => each.seed == @seed) is some(index) {
+  proved require not walk.leg.route.has_ended() and walk.leg.seed != @seed
+
+  spec was = old walk
+  claim walk.leg.seed == @seed and not walk.leg.route.has_ended()
+  claim identical(walk.waiting, was.waiting)
+  claim every key: K { walk.has_passed(key) == was.has_passed(key) }
+  claim every seed: u64 { walk.passed_under(seed) == was.passed_under(seed) }
+
+  leg = if walk.earlier.find_last_where(each => each.seed == @seed) is some(index) {
     walk.earlier.remove(index)
   } else {
     @new_leg()
@@ -137,6 +151,8 @@ fn SpiralMap.change_legs(self, edit walk: Walk<K>) {
 
 // This tries the latest leg first, so that each leg hashes a key about once in all.
 fn was_passed<K: MapKey>(key: K, legs: [Leg]) -> Bool {
+  claim result == any_has_passed(legs, key)
+
   for leg in reverse legs {
     // A cell leaves out its position's lowest bit.
     if leg.route.is_past(position_of_hash<K>(key.hash(leg.seed)) & ~1) { return true }
@@ -150,7 +166,7 @@ const spans_at_once = 16
 // Passes a route's next few spans, and returns their keys. It asks for all the buckets before it
 // reads any, and then for all the entries, so that the waits for memory overlap.
 fn SpiralMap.pass_keys(self, edit route: Route) -> List<K> {
-  claim if @is_valid() { @has_passed_keys(old route, route, [], result) }
+  claim if @is_valid() { @has_passed_keys(old route, route, result) }
   claim (old route).has_ended() or route.passed > (old route).passed
 
   var scout = copy route
@@ -185,14 +201,21 @@ fn SpiralMap.pass_keys(self, edit route: Route) -> List<K> {
 // proofs/walk_laws.stet, since a function's claims can't name the calls of its closure.
 
 // Whether a walk would still meet a key, if the key stayed in the map.
-spec fn SpiralMap.is_due(self, walk: Walk<K>, key: K) -> Bool {
-  walk.waiting.count_of(key) > 0 or not has_passed_key(walk.leg.route, key, @seed)
-}
+spec fn Walk.is_due(self, key: K) -> Bool { @waiting.count_of(key) > 0 or not @has_passed(key) }
 
 // Whether a walk can have met these keys. None is there twice, and none is due again.
-spec fn SpiralMap.has_shown(self, walk: Walk<K>, met: [K]) -> Bool {
+spec fn Walk.has_shown(self, met: [K]) -> Bool {
   every key: K {
-    met.count_of(key) + walk.waiting.count_of(key)
-      <= Int(has_passed_key(walk.leg.route, key, @seed))
+    met.count_of(key) + @waiting.count_of(key) <= Int(@has_passed(key))
   }
+}
+
+// Whether a walk has passed a key's position, under any seed.
+spec fn Walk.has_passed(self, key: K) -> Bool {
+  has_passed_key(@leg.route, key, @leg.seed) or any_has_passed(@earlier, key)
+}
+
+// How many of a seed's positions a walk has passed.
+spec fn Walk.passed_under(self, seed: u64) -> Int {
+  if @leg.seed == seed { @leg.route.passed } else { passed_among(@earlier, seed) }
 }

@@ -6,6 +6,35 @@ spec fn has_passed_key<K: MapKey>(route: Route, key: K, seed: u64) -> Bool {
   route.has_passed(item_of(key, seed, 0).position)
 }
 
+spec fn any_has_passed<K: MapKey>(legs: [Leg], key: K) -> Bool {
+  any leg in legs { has_passed_key(leg.route, key, leg.seed) }
+}
+
+spec fn passed_among(legs: [Leg], seed: u64) -> Int {
+  if legs.find_last_where(leg => leg.seed == seed) is some(n) { legs[n].route.passed } else { 0 }
+}
+
+// Whether a walk has passed more of one seed's positions, and as many of each other's.
+spec fn Walk.has_gone_further(self, before: Walk<K>, seed: u64) -> Bool {
+  @passed_under(seed) > before.passed_under(seed) and @keeps_other_legs(before, seed)
+}
+
+spec fn Walk.keeps_other_legs(self, before: Walk<K>, seed: u64) -> Bool {
+  every other: u64 {
+    other == seed or @passed_under(other) == before.passed_under(other)
+  }
+}
+
+// Whether each of the map's keys that a walk has passed for the first time is now waiting, once.
+spec fn SpiralMap.has_queued_keys(self, before: Walk<K>, walk: Walk<K>) -> Bool {
+  every key: K {
+    is_new = walk.has_passed(key) and not before.has_passed(key)
+    (walk.has_passed(key) or not before.has_passed(key))
+      and walk.waiting.count_of(key)
+        == before.waiting.count_of(key) + Int(is_new and not @lacks(key))
+  }
+}
+
 spec fn is_further(route: Route, before: Route) -> Bool {
   every position: Position {
     if before.has_passed(position) { route.has_passed(position) }
@@ -24,11 +53,10 @@ spec fn SpiralMap.has_passed_entries(self, before: Route, route: Route, indexes:
   }
 }
 
-// Whether `keys` has gained each of the map's keys that's between two points of a route, once.
-spec fn SpiralMap.has_passed_keys(self, before: Route, route: Route, had: [K], keys: [K]) -> Bool {
+// Whether `keys` has each of the map's keys that's between two points of a route, once.
+spec fn SpiralMap.has_passed_keys(self, before: Route, route: Route, keys: [K]) -> Bool {
   is_further(route, before) and every key: K {
-    keys.count_of(key)
-      == had.count_of(key) + Int(not @lacks(key) and @is_between(key, before, route))
+    keys.count_of(key) == Int(not @lacks(key) and @is_between(key, before, route))
   }
 }
 
@@ -84,7 +112,7 @@ proof fn keys_were_copied<K: MapKey, V: Owned>(
     indexes[n] < map.entries.size and identical(keys[n], map.entries.items()[indexes[n]].key)
   }
 
-  claim map.has_passed_keys(before, route, [], keys)
+  claim map.has_passed_keys(before, route, keys)
 
   prove every key: K {
     keys.count_of(key) == Int(not map.lacks(key) and map.is_between(key, before, route))

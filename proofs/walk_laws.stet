@@ -13,8 +13,8 @@ internal data Stage<K: MapKey, V: Owned> {
   fail_at: Size,
 }
 
-// The maps needn't have anything in common but their seed, so this covers whatever is done between
-// the slices. It returns the walk and the keys that it met.
+// The maps needn't have anything in common, even their seed, so this covers whatever is done
+// between the slices. It returns the walk and the keys that it met.
 internal fn a_walk_meets_each_key_that_stays_once<K: MapKey, V: Owned + Copy>(
   first: SpiralMap<K, V>,
   stages: [Stage<K, V>],
@@ -22,15 +22,15 @@ internal fn a_walk_meets_each_key_that_stays_once<K: MapKey, V: Owned + Copy>(
   later: V,
   keep: fn(K) -> Bool,
 ) -> (Walk<K>, List<K>) {
-  spec is_ready = every stage in stages { stage.map.is_valid() and stage.map.seed == first.seed }
+  spec is_ready = every stage in stages { stage.map.is_valid() }
   spec stays = every stage in stages { not stage.map.lacks(key) }
   claim if is_ready { result.1.count_of(key) <= 1 }
   claim if is_ready and stays and result.0.has_ended() { result.1.count_of(key) == 1 }
 
   var walk = first.walk(), met = List<K>(), seen: V? = none
   for stage in stages {
-    invariant if is_ready { first.has_shown(walk, met) }
-    invariant if is_ready and stays { met.count_of(key) + Int(first.is_due(walk, key)) == 1 }
+    invariant if is_ready { walk.has_shown(met) }
+    invariant if is_ready and stays { met.count_of(key) + Int(walk.is_due(key)) == 1 }
 
     var map = copy stage.map
     {
@@ -66,7 +66,7 @@ internal fn take_a_reading_slice<K: MapKey, V: Owned + Copy>(
   watched: K,
   edit seen: V?,
 ) {
-  spec is_ready = map.is_valid() and map.has_shown(old walk, old met)
+  spec is_ready = map.is_valid() and (old walk).has_shown(old met)
   claim if is_ready { map.has_moved_on(old walk, old met, walk, met) }
   claim if is_ready and met.count_of(watched) > (old met).count_of(watched) {
     identical(seen, map.value_of(watched))
@@ -76,7 +76,7 @@ internal fn take_a_reading_slice<K: MapKey, V: Owned + Copy>(
   claim if limit == 0 or (old walk).has_ended() {
     succeeds and identical(walk, old walk) and met.size == (old met).size
   } else {
-    fails or walk.is_nearer_its_end(old walk)
+    fails or walk.is_nearer_its_end(old walk, map.seed)
   }
 
   map.read_slice(edit walk, limit, (key, value) => {
@@ -104,7 +104,7 @@ internal fn take_an_editing_slice<K: MapKey, V: Owned + Copy>(
   keep: fn(K) -> Bool,
 ) {
   spec was = old map
-  spec is_ready = was.is_valid() and was.has_shown(old walk, old met)
+  spec is_ready = was.is_valid() and (old walk).has_shown(old met)
   claim if is_ready { was.has_moved_on(old walk, old met, walk, met) }
   claim if is_ready and met.count_of(watched) > (old met).count_of(watched) {
     identical(seen, was.value_of(watched))
@@ -115,7 +115,7 @@ internal fn take_an_editing_slice<K: MapKey, V: Owned + Copy>(
   claim if limit == 0 or (old walk).has_ended() {
     succeeds and identical(walk, old walk) and met.size == (old met).size and identical(map, was)
   } else {
-    fails or walk.is_nearer_its_end(old walk)
+    fails or walk.is_nearer_its_end(old walk, map.seed)
   }
 
   seen = none
@@ -152,12 +152,11 @@ spec fn SpiralMap.has_moved_on(
   walk: Walk<K>,
   met: [K],
 ) -> Bool {
-  @has_shown(walk, met) and every key: K {
+  walk.has_shown(met) and every key: K {
     if @lacks(key) {
       met.count_of(key) == had_met.count_of(key)
     } else {
-      met.count_of(key) + Int(@is_due(walk, key))
-        == had_met.count_of(key) + Int(@is_due(before, key))
+      met.count_of(key) + Int(walk.is_due(key)) == had_met.count_of(key) + Int(before.is_due(key))
     }
   }
 }
@@ -181,8 +180,10 @@ spec fn SpiralMap.has_edits(
   }
 }
 
-// A route has only so many positions, so this can't go on forever.
-spec fn Walk.is_nearer_its_end(self, before: Walk<K>) -> Bool {
-  @leg.route.passed > before.leg.route.passed
-    or (@leg.route.passed == before.leg.route.passed and @waiting.size < before.waiting.size)
+// A route has only so many positions, so this can't go on forever, unless there are ever more
+// seeds.
+spec fn Walk.is_nearer_its_end(self, before: Walk<K>, seed: u64) -> Bool {
+  (now, was) = (@passed_under(seed), before.passed_under(seed))
+  @keeps_other_legs(before, seed)
+    and (now > was or (now == was and @waiting.size < before.waiting.size))
 }
