@@ -1,5 +1,6 @@
 // A hash map that grows and shrinks by spiral storage, one bucket at a time. It never stops to
-// rehash, and its lookups take about as many probes at one size as at any other.
+// rehash unless you change its seed, and its lookups take about as many probes at one size as at
+// any other.
 //
 //     var ages = SpiralMap<Text, Int>.new()
 //     ages.put("Ann", 34)
@@ -225,7 +226,8 @@ pub fn SpiralMap.clear(edit self) {
 }
 
 // Places every key by a new seed, and leaves the entries, their order and the number of buckets as
-// they are. This pauses to hash every key, unless the map has that seed already.
+// they are. This pauses to hash every key, unless the map has that seed already. A walk that's
+// under way still meets each key once.
 pub fn SpiralMap.reseed(edit self, seed: u64) {
   spec was = old self
 
