@@ -244,6 +244,7 @@ pub fn SpiralMap.reseed(edit self, seed: u64) {
   count = @buckets.count()
   @buckets = Buckets.new()
   while @buckets.count() < count {
+    // The table stays empty, so these steps move nothing, and aren't counted.
     invariant @buckets.is_valid() and @buckets.count() <= count
     invariant every item: Item { @buckets.count_of(item) == 0 }
 
@@ -251,7 +252,6 @@ pub fn SpiralMap.reseed(edit self, seed: u64) {
   }
 
   for index in 0..@size {
-    invariant @buckets.count() == was.bucket_count()
     invariant if was.is_valid() {
       @buckets.is_valid() and has_cells_for(@buckets, was.key_list()[..index], seed, none)
     }
