@@ -1,5 +1,5 @@
 // Runs maps at sizes that the ordinary tests don't reach, where they span thousands of pages.
-import spiral { Hash, SpiralMap }
+import spiral { Hash, MapKey, SpiralMap }
 
 data Broken { rule: Text }
 
@@ -68,6 +68,45 @@ fn try_plain_hash(hash_of: fn(u64) -> u64) {
   }
 }
 
+// Its hash is `factor` times the state plus its number, or else the state XOR its number.
+data Part { number: u64, factor: u64? }
+
+Part is Hash {
+  fn hash(self, state: u64) -> u64 {
+    if @factor is some(factor) { state *% factor +% @number } else { state ^ @number }
+  }
+}
+
+data Order<Number> { customer: Part, number: Number }
+
+fn try_larger_key<K: MapKey>(key_for: fn(Int) -> K) {
+  var map = SpiralMap<K, Int>.new()
+  for count in [10_000, 100_000, 1_000_000] {
+    for n in map.size..count { map.put(key_for(n), n) }
+    probes = map.probes()
+    check(probes.hit <= 1.05 and probes.miss <= 1.05, "a hash is spread as part of a larger key")
+    for n in 0..count {
+      check(map.get(key_for(n).as_view()) == n, "larger keys are found")
+    }
+  }
+}
+
+fn try_larger_keys() {
+  try_larger_key(n => (n / 10, Id { number: u64(n % 10) }))
+  factors: List<u64?> = [0, 31, none]
+  for factor in factors {
+    try_larger_key(n => Order {
+      customer: Part { number: u64(n / 1000), factor },
+      number: n % 1000,
+    })
+
+    try_larger_key(n => Order {
+      customer: Part { number: u64(n / 1000), factor },
+      number: Part { number: u64(n % 1000), factor },
+    })
+  }
+}
+
 // The words run from 26 to 36 bytes, so only some of them have copies.
 fn count_and_drop(count: Int) {
   var counts = SpiralMap<Text, Int>.new()
@@ -93,5 +132,6 @@ fn main() {
   try_strides()
   for shift in 0..=44 by 4 { try_plain_hash(id => id << shift) }
   try_plain_hash(id => (id * 2_654_435_761) & 0xffff_ffff)
+  try_larger_keys()
   count_and_drop(2_000_000)
 }
