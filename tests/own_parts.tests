@@ -75,3 +75,112 @@ test "a part whose hash is always 7 crowds only the keys that differ in nothing 
   expect map_of(1000, n => (1, id(n, :always_7))).probes().worst == 91
   expect_level(1000, n => (n, id(0, :always_7)))
 }
+
+// Hashes of the kind that callers write. Under any one state, each gives different numbers
+// different results, and that's all that it promises.
+data Recipe { state_factor: u64, is_xor: Bool, step: u64, turn: u8 }
+
+fn Recipe.apply(self, number: Int, state: u64) -> u64 {
+  (a, b) = (state *% @state_factor, u64(number) *% (@step | 1))
+  (if @is_xor { a ^ b } else { a +% b }).rotate_left(@turn % 64)
+}
+
+data Part { number: Int, recipe: Recipe }
+
+Part is Hash {
+  fn hash(self, state: u64) -> u64 { @recipe.apply(@number, state) }
+}
+
+data ViewedPart { part: Part }
+
+ViewedPart is MapKey {
+  View = Part
+  fn hash_view(view: Part, state: u64) -> u64 { view.hash(state) }
+  fn matches(self, view: Part) -> Bool { @part == view }
+  fn from_view(view: Part) -> ViewedPart { ViewedPart { part: view } }
+  fn as_view(self) -> Part { @part }
+}
+
+type Renamed = distinct Part
+type Refined = Part where it.number >= 0
+type Case<A, B> = neither | both(A, B)
+data Fields<A, B> { first: A, second: B }
+
+// Makes a key of every pair of numbers below 32.
+fn expect_level_grid<K: MapKey>(seed: u64, key_for: fn(Int, Int) -> K) {
+  var map = SpiralMap<K, ()>.new(seed: seed)
+  for n in 0..1024 { map.put(key_for(n / 32, n % 32), ()) }
+  probes = map.probes()
+  expect map.size == 1024 and probes.hit <= 1.05 and probes.miss <= 1.05
+}
+
+fn expect_level_in_any_order<P: MapKey>(seed: u64, part: fn(Int) -> P) {
+  expect_level_grid(seed, (a, b) => (a, part(b)))
+  expect_level_grid(seed, (a, b) => (part(a), b))
+  expect_level_grid(seed, (a, b) => (part(a), part(b)))
+}
+
+test "lookups are level with any such hash, whatever holds it" (recipe: Recipe, seed: u64) {
+  parts = List.filled_by(32, number => Part { number, recipe })
+  expect_level_in_any_order(seed, n => parts[n])
+  expect_level_in_any_order(seed, n => ViewedPart { part: parts[n] })
+  expect_level_in_any_order(seed, n => Renamed(parts[n]))
+  expect_level_in_any_order<Refined>(seed, n => parts[n])
+  expect_level_in_any_order(seed, n => Box.of(parts[n]))
+  expect_level_in_any_order(seed, n => Frozen.of(parts[n]))
+  expect_level_in_any_order(seed, n => some(parts[n]))
+  expect_level_in_any_order(seed, n => List.filled(1, parts[n]))
+  expect_level_in_any_order(seed, n => (parts[n / 4], parts[n % 4]))
+}
+
+test "lookups are level with any such hash, whatever is beside it" (recipe: Recipe, seed: u64) {
+  parts = List.filled_by(32, number => Part { number, recipe })
+  expect_level_grid(seed, (a, b) => Fields { first: "{a}", second: parts[b] })
+  expect_level_grid(seed, (a, b) => Fields { first: parts[a], second: "{b}" })
+  expect_level_grid<Case<Int, Part>>(seed, (a, b) => :both(a, parts[b]))
+  expect_level_grid<Case<Part, Int>>(seed, (a, b) => :both(parts[a], b))
+  expect_level_grid<[Part; 2]>(seed, (a, b) => [parts[a], parts[b]])
+  expect_level_grid<List<Part>>(seed, (a, b) => [parts[a], parts[b]])
+  expect_level_grid<List<Part>>(seed, (a, b) => List.filled(a + 1, parts[b]))
+  expect_level_grid(seed, (a, b) => (parts[a], List.filled(b, 0)))
+}
+
+// Each of these would have the built-in hash if it had no line.
+type Serial = Int where it >= 0
+type Digits = distinct Text
+type Usd = Decimal(2)
+type Shelf { parts: List<Part> }
+type Slot = index of Shelf.parts
+type Choice = numbered(Int)
+
+Serial is Hash {
+  fn hash(self, _state: u64) -> u64 { u64(self) }
+}
+
+Digits is Hash {
+  fn hash(self, _state: u64) -> u64 { Str(self).to_u64() else panic("these are digits") }
+}
+
+Usd is Hash {
+  fn hash(self, _state: u64) -> u64 { u64(@units) }
+}
+
+Slot is Hash {
+  fn hash(self, _state: u64) -> u64 { u64(Int(self)) }
+}
+
+Choice is Hash {
+  fn hash(self, _state: u64) -> u64 {
+    match self {
+      :numbered(number) => u64(number)
+    }
+  }
+}
+
+test "lookups are level with a plain hash, whatever kind of type has it" (seed: u64) {
+  expect_level_in_any_order<Serial>(seed, n => n)
+  expect_level_in_any_order(seed, n => Digits("{n}"))
+  expect_level_in_any_order(seed, n => Usd(0.01) * n)
+  expect_level_in_any_order(seed, n => Slot(n))
+  expect_level_in_any_order<Choice>(seed, n => :numbered(n))
+}
