@@ -15,7 +15,8 @@
 3. The table doesn't seesaw: adding and removing a key, over and over, doesn't keep resizing it.
 4. Space that a retired bucket leaves is used again before more is requested.
 5. Lookups take about as many probes at one size as at any other. That's so with an ordinary hash of
-   my own too, so long as it gives different keys different numbers.
+   my own too, wherever in the key it's used, so long as it gives different values different
+   numbers.
 6. When I remove keys, I get their memory back.
 7. If I give my keys a hash, that's the hash the map goes by. No key type that compiles is stored by
    one hash and looked up by another.

@@ -8,12 +8,16 @@ import type_parts { Array, Slice }
 import ./short_text { ShortText }
 
 pub trait Hash reads {
-  // Mixes this value into `state`. Equal values must give the same result. Others should give
-  // different ones, and it doesn't matter in which bits.
+  // For any one state, equal values must give the same result. Others should give different ones,
+  // and it doesn't matter in which bits. It needn't use the state.
   hash(self, state: u64) -> u64 uses nothing
 
   // Set for the commonest keys, whose hashes end with mix_word. Doing that twice slows Ints by 10%.
   internal const is_spread: Bool = false
+
+  // Set for each hash in this file that's known to mix its value with all of the state. A caller's
+  // line can't set it.
+  internal const is_built_in: Bool = Self.is_spread
 }
 
 // A type that a SpiralMap can have as its key, which is any that has a Hash and owns its contents.
@@ -83,6 +87,18 @@ pub inline fn spread<K: Hash>(hash: u64) -> u64 {
   if K.is_spread { hash } else { mix_word(hash, 0) }
 }
 
+// Mixes one part of a larger key into the state that the parts before it have left.
+inline fn mix_part<T: Hash>(part: T, state: u64) -> u64 {
+  hash = part.hash(state)
+  if T.is_built_in { hash } else { mix_own_hash(hash, state) }
+}
+
+// A caller's hash may ignore its state, or barely change it, so this mixes the two again. The state
+// is scrambled first, or a hash such as `state ^ id` would cancel it.
+inline fn mix_own_hash(hash: u64, state: u64) -> u64 {
+  mix_word(hash, fold(state, 0xba7c_9045_f12c_7f99))
+}
+
 inline fn mix_word(word: u64, state: u64) -> u64 {
   fold(word ^ state ^ 0x4528_21e6_38d0_1377, 0xbe54_66cf_34e9_0c6d) *% 0x9e37_79b9_7f4a_7c15
 }
@@ -118,7 +134,7 @@ fn mix_bytes(bytes: [u8], state: u64) -> u64 {
 
 fn mix_items<T: Hash>(items: [T], state: u64) -> u64 {
   var mixed = mix_word(u64(items.size), state)
-  for item in items { mixed = item.hash(mixed) }
+  for item in items { mixed = mix_part(item, mixed) }
   mixed
 }
 
@@ -163,10 +179,12 @@ u64 is Hash {
 }
 
 Bool is Hash {
+  is_built_in = true
   fn hash(self, state: u64) -> u64 { mix_word(u64(Int(self)), state) }
 }
 
 Char is Hash {
+  is_built_in = true
   fn hash(self, state: u64) -> u64 { mix_word(u64(Int(self)), state) }
 }
 
@@ -176,22 +194,27 @@ Text is Hash {
 }
 
 Str is Hash {
+  is_built_in = true
   fn hash(self, state: u64) -> u64 { mix_bytes(@bytes, state) }
 }
 
 Slice<T: Hash> is Hash {
+  is_built_in = true
   fn hash(self, state: u64) -> u64 { mix_items(self, state) }
 }
 
 List<T: Hash> is Hash {
+  is_built_in = true
   fn hash(self, state: u64) -> u64 { mix_items(self, state) }
 }
 
 Array<T: Hash, n> is Hash {
+  is_built_in = true
   fn hash(self, state: u64) -> u64 { mix_items(self, state) }
 }
 
 i128 is Hash {
+  is_built_in = true
   fn hash(self, state: u64) -> u64 {
     mix_word(u64.wrap(self >> 64), mix_word(u64.wrap(self), state))
   }
@@ -199,14 +222,17 @@ i128 is Hash {
 
 // The times don't fit the block for wrappers, and a caller isn't allowed to give them lines.
 Duration is Hash {
+  is_built_in = true
   fn hash(self, state: u64) -> u64 { @micros().hash(state) }
 }
 
 Moment is Hash {
+  is_built_in = true
   fn hash(self, state: u64) -> u64 { @micros().hash(state) }
 }
 
 MonotonicTime is Hash {
+  is_built_in = true
   fn hash(self, state: u64) -> u64 { (self - MonotonicTime.distant_past()).hash(state) }
 }
 
@@ -216,35 +242,40 @@ every MapKey is Hash {
 }
 
 every Index is Hash {
+  is_built_in = true
   fn hash(self, state: u64) -> u64 { Int(self).hash(state) }
 }
 
 every Decimal is Hash {
+  is_built_in = true
   fn hash(self, state: u64) -> u64 { @units.hash(state) }
 }
 
 every record of Hash is Hash {
+  is_built_in = true
   fn hash(self, state: u64) -> u64 {
     var mixed = state
-    for part in Self { mixed = self[part].hash(mixed) }
+    for part in Self { mixed = mix_part(self[part], mixed) }
     mixed
   }
 }
 
 every wrapper of Hash is Hash {
+  is_built_in = true
   fn hash(self, state: u64) -> u64 {
     var mixed = state
-    for part in Self { mixed = self[part].hash(mixed) }
+    for part in Self { mixed = mix_part(self[part], mixed) }
     mixed
   }
 }
 
 every variant of Hash is Hash {
+  is_built_in = true
   fn hash(self, state: u64) -> u64 {
     match self {
       for case(values) => {
         var mixed = mix_word(u64(case.index), state)
-        for part in case { mixed = values[part].hash(mixed) }
+        for part in case { mixed = mix_part(values[part], mixed) }
         mixed
       }
     }

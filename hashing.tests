@@ -77,3 +77,19 @@ test "each of the prelude's other kinds of value can be a key, to its last digit
 test "the seed changes the hash" (label: Label) {
   expect Hash.hash(label, 1) != Hash.hash(label, 2)
 }
+
+fn is_mixed_once<K: Hash + Owned>(take part: K, state: u64) -> Bool {
+  hash = part.hash(state)
+  Hash.hash(Box.of(part), state) == hash
+}
+
+test "a part with the built-in hash isn't mixed again" (label: Label, n: u8, state: u64) {
+  expect is_mixed_once(label, state) and is_mixed_once(label.shape, state)
+  expect is_mixed_once(label.name, state) and is_mixed_once(n, state)
+  expect is_mixed_once([n, n], state) and is_mixed_once(List.filled(2, n), state)
+  expect is_mixed_once(n > 0, state) and is_mixed_once(Char(n), state)
+  expect is_mixed_once(i128(n), state) and is_mixed_once<Percent>(n % 100, state)
+  expect is_mixed_once(LabelId(n), state) and is_mixed_once(Usd(0.01) * n, state)
+  expect is_mixed_once(Int(n) * 1s, state) and is_mixed_once(Moment.epoch(), state)
+  expect is_mixed_once(MonotonicTime.distant_past(), state)
+}
