@@ -1,6 +1,6 @@
 // Gives maps new seeds, written as a caller would write it.
 import sim
-import spiral { Hash, Loads, SpiralMap }
+import spiral { Hash, Loads, MapKey, SpiralMap }
 
 // Has the keys below `count`, each with itself as its value.
 fn map_of(count: Size, seed: u64 = 0) -> SpiralMap<Int, Int> {
@@ -107,4 +107,38 @@ test "a new seed asks for no memory but its buckets, so it copies no key or valu
   // There's one page of buckets, of 64 KB, and a few overflow blocks.
   expect sim.bytes_allocated(() => tickets.reseed(1)) < 68_000
   for text in texts { expect tickets.get(text)?.text == text }
+}
+
+data Id { number: u64, is_xor: Bool }
+
+Id is Hash {
+  fn hash(self, state: u64) -> u64 {
+    if @is_xor { state ^ @number } else { @number }
+  }
+}
+
+fn map_with<K: MapKey>(keys: [K], seed: u64) -> SpiralMap<K, Int> {
+  var map = SpiralMap<K, Int>.new(seed: seed)
+  for n, key in keys { map.put(key, n) }
+  map
+}
+
+test "a new seed spreads crowded Ids, whether or not their hash uses its state" {
+  is_xor = each(false, true)
+
+  // Under the seed 0, an Id goes where its number would as an integer key.
+  var ids = List<Id>(), number = u64(0)
+  while ids.size < 2000 {
+    if number.hash(0) >> 56 == 0 { ids.push(Id { number, is_xor }) }
+    number += 1
+  }
+
+  var map = map_with(ids, 0)
+  expect map.probes().hit >= 20.0
+  for seed in [u64(1), 12_345, 1 << 63] {
+    map.reseed(seed)
+    probes = map.probes()
+    expect probes.hit <= 1.05 and probes.miss <= 1.05 and probes == map_with(ids, seed).probes()
+    for n, id in ids { expect map.get(id) == n }
+  }
 }
