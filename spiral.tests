@@ -1,4 +1,5 @@
 import sim
+import ./tests/own_parts { Part, Recipe, ViewedPart }
 
 test "it's an ordinary map" {
   var ages = SpiralMap<Text, Int>.new()
@@ -381,4 +382,29 @@ test "a walk keeps one leg for each seed, and a slice passes fewer spans if it h
 
   // Each turn passed 16 of its route's 1,024 stretches. For the limit, those now count as 100.
   expect walk.leg.route.passed == (3 * 16 + 2 * 16) << 22
+}
+
+// Picks keys that crowd under one seed, as an attacker who knew it could, and changes to the other.
+fn expect_spread_by<K: MapKey>(first_seed: u64, seed: u64, key_for: fn(Int) -> K) {
+  var map = SpiralMap<K, ()>.new(seed: first_seed), n = 0
+  while map.size < 1000 {
+    key = key_for(n)
+    if map.position(key) >> 28 == 0 { map.put(key, ()) }
+    n += 1
+  }
+
+  expect map.probes().hit > 2.0
+  map.reseed(seed)
+  probes = map.probes()
+  expect probes.hit <= 1.05 and probes.miss <= 1.05
+}
+
+test "any new seed spreads keys whose own hashes differ" (recipe: Recipe, a: u64, b: u64, bit: u8) {
+  for seed in [b, a ^ (u64(1) << (bit % 64))] {
+    if seed == a { continue }
+    expect_spread_by(a, seed, number => Part { number, recipe })
+    expect_spread_by(a, seed, number => ViewedPart { part: Part { number, recipe } })
+    expect_spread_by(a, seed, number => (1, Part { number, recipe }))
+    expect_spread_by(a, seed, number => (Part { number, recipe }, 1))
+  }
 }

@@ -78,22 +78,22 @@ test "a part whose hash is always 7 crowds only the keys that differ in nothing 
 
 // Hashes of the kind that callers write. Under any one state, each gives different numbers
 // different results, and that's all that it promises.
-data Recipe { state_factor: u64, is_xor: Bool, step: u64, turn: u8 }
+pub data Recipe { state_factor: u64, is_xor: Bool, step: u64, turn: u8 }
 
 fn Recipe.apply(self, number: Int, state: u64) -> u64 {
   (a, b) = (state *% @state_factor, u64(number) *% (@step | 1))
   (if @is_xor { a ^ b } else { a +% b }).rotate_left(@turn % 64)
 }
 
-data Part { number: Int, recipe: Recipe }
+pub data Part { number: Int, recipe: Recipe }
 
-Part is Hash {
+pub Part is Hash {
   fn hash(self, state: u64) -> u64 { @recipe.apply(@number, state) }
 }
 
-data ViewedPart { part: Part }
+pub data ViewedPart { part: Part }
 
-ViewedPart is MapKey {
+pub ViewedPart is MapKey {
   View = Part
   fn hash_view(view: Part, state: u64) -> u64 { view.hash(state) }
   fn matches(self, view: Part) -> Bool { @part == view }
