@@ -25,12 +25,14 @@
 9. A slice shows no more entries than its limit, and never stops for the whole table.
 10. A new seed loses no key, and changes no value.
 11. Once the seed is changed, lookups go by the new seed alone.
+12. A new seed spreads keys whose hashes differ, whether or not my hash uses its state.
 
 ## Other rules
 - A probe is the reading of one block of up to 11 keys, and not the comparing of one key.
 - The thresholds are whole numbers of keys per bucket, with 1 <= shrink_at < grow_above <= 255.
-- The package uses no ports, so the seed is 0 unless the caller gives one. It only reaches a key
-  through its hash, so it has no effect if that ignores the state.
+- The package uses no ports, so the seed is 0 unless the caller gives one.
+- A key's own hash is given the seed as its state. A part's is given a state that's made from the
+  seed and the parts before it.
 - A generic type with both a `Hash` and a `MapKey` line is only refused where a map of it is made.
   As part of a larger key it has no View, and is always hashed by its `Hash` line.
 - The buckets, the overflow blocks, the entries and the copies of Text keys each keep up to a page

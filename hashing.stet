@@ -82,9 +82,15 @@ every other Hash is MapKey {
   fn as_view(self) -> Self { self }  // This copies the key, so a map doesn't call it.
 }
 
-// Makes the high bits of a K's hash, which choose the bucket, depend on all 64.
-pub inline fn spread<K: Hash>(hash: u64) -> u64 {
-  if K.is_spread { hash } else { mix_word(hash, 0) }
+// Makes the high bits of a K's hash, which choose the bucket, depend on all 64 and on the seed.
+pub inline fn spread<K: Hash>(hash: u64, seed: u64) -> u64 {
+  if K.is_spread {
+    hash
+  } else if K.is_built_in {
+    mix_word(hash, 0)
+  } else {
+    mix_own_hash(hash, seed)
+  }
 }
 
 // Mixes one part of a larger key into the state that the parts before it have left.

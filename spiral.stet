@@ -77,7 +77,7 @@ pub type SpiralMap<K: MapKey, V: Owned> {
     @seed == old @seed
   }
 
-// Maps with different seeds put the same keys in different buckets, if their hash uses its state.
+// Maps with different seeds put the same keys in different buckets.
 pub fn SpiralMap.new(loads: Loads = Loads {}, seed: u64 = 0) -> SpiralMap<K, V> {
   claim result.size == 0 and if hashing.is_lawful<K>() { result.is_valid() }
   claim every key: K { result.value_of(key) is none }
@@ -327,14 +327,16 @@ fn SpiralMap.has_entry<K, V: Equal>(self, key: K, value: V) -> Bool {
   @find_key(key, @home_of_key(key)) is some(index) and @entries.at(index).value == value
 }
 
-inline fn position_of_hash<K: Hash>(hash: u64) -> Position {
-  quick_position_of(hashing.spread<K>(hash))
+inline fn position_of_hash<K: Hash>(hash: u64, seed: u64) -> Position {
+  quick_position_of(hashing.spread<K>(hash, seed))
 }
 
-inline fn SpiralMap.position(self, key: K) -> Position { position_of_hash<K>(key.hash(@seed)) }
+inline fn SpiralMap.position(self, key: K) -> Position {
+  position_of_hash<K>(key.hash(@seed), @seed)
+}
 
 inline fn SpiralMap.home(self, key: K.View) -> Home {
-  @buckets.home(position_of_hash<K>(K.hash_view(key, @seed)))
+  @buckets.home(position_of_hash<K>(K.hash_view(key, @seed), @seed))
 }
 
 inline fn SpiralMap.home_of_key(self, key: K) -> Home { @buckets.home(@position(key)) }

@@ -57,11 +57,11 @@ spec fn has_cells_for<K: MapKey>(buckets: Buckets, keys: [K], seed: u64, gone: u
 }
 
 spec fn item_of<K: MapKey>(key: K, seed: u64, index: Int) -> Item {
-  item_for(position_of_hash<K>(key.hash(seed)), u32.wrap(index))
+  item_for(position_of_hash<K>(key.hash(seed), seed), u32.wrap(index))
 }
 
 spec fn SpiralMap.is_home_of(self, key: K, home: Home) -> Bool {
-  home == turn.home_of(position_of_hash<K>(key.hash(@seed)), @buckets.count())
+  home == turn.home_of(position_of_hash<K>(key.hash(@seed), @seed), @buckets.count())
 }
 
 spec fn SpiralMap.lacks(self, key: K) -> Bool {
@@ -200,14 +200,14 @@ proof fn key_has_a_cell<K: MapKey, V: Owned>(map: SpiralMap<K, V>, key: K) {
   claim map.lacks(key) or any index: u32 {
     map.is_index_of(index, key)
       and map.entries.items()[index].key == key
-      and map.buckets.count_of(item_for(position_of_hash<K>(key.hash(map.seed)), index)) > 0
+      and map.buckets.count_of(item_for(map.position(key), index)) > 0
   }
 
   if map.key_list().find_where(each => identical(each, key)) is some(index) {
     item = item_of(map.key_list()[index], map.seed, index)
     prove item.entry == index and map.buckets.count_of(item) > 0
     prove map.is_index_of(u32(index), key)
-      and map.buckets.count_of(item_for(position_of_hash<K>(key.hash(map.seed)), u32(index))) > 0
+      and map.buckets.count_of(item_for(map.position(key), u32(index))) > 0
   }
 }
 

@@ -21,9 +21,10 @@ fn PlainMap.keys_in(self, bucket: Int) -> Int {
 }
 
 fn PlainMap.place(edit self, key: K) {
-  // A caller's own hash is spread by hashing it as a number.
-  hash = key.hash(@seed)
-  @positions.put(key, position_of(if @has_own_hash { hash.hash(0) } else { hash }))
+  // A caller's own hash is spread by hashing it as a number, with a state that comes from the seed.
+  (hash, factor) = (key.hash(@seed), u64(0xba7c_9045_f12c_7f99))
+  state = (@seed *% factor) ^ @seed.mul_high(factor)
+  @positions.put(key, position_of(if @has_own_hash { hash.hash(state) } else { hash }))
 }
 
 fn PlainMap.reseed(edit self, seed: u64) {

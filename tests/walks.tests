@@ -314,7 +314,7 @@ Numbered is Hash {
   }
 }
 
-test "a walk meets each key once if a new seed spreads them, crowds them or moves none" {
+test "a walk meets each key once if a new seed spreads them, crowds them or changes no hash" {
   (first_seed, seed) = each((0, 1), (1, 0), (1, 2))
   var map = SpiralMap<Numbered, Int>.new(seed: u64(first_seed))
   for number in 0..1000 { map.put(Numbered { number }, number) }
