@@ -53,6 +53,29 @@ fn drain(count: Size) {
   check(map.is_empty() and map.memory().bytes(16) < 1000, "an emptied map is small")
 }
 
+// One walk fills a second map, and then another empties the first.
+fn start_before_loading(first_size: Size) {
+  var map = map_of(first_size), second = SpiralMap<Int, Int>.new()
+  var reader = map.walk(), editor = map.walk()
+  map.read_slice(edit reader, 0, (_, _) => {})
+  map.edit_slice(edit editor, 0, (_, edit _) => false)
+  for key in first_size..1_000_000 { map.put(key, key) }
+  while second.size < 100_000 {
+    map.read_slice(edit reader, 100, (key, value) => {
+      second.put(key, value)
+      if second.size is 1000 | 10_000 | 100_000 { check_probes(second, 1.05) }
+    })
+  }
+
+  for size in [500_000, 100_000, 20_000, 2000] {
+    while map.size > size { map.edit_slice(edit editor, 100, (_, edit _) => false) }
+    check_probes(map, 1.05)
+  }
+
+  while not editor.has_ended() { map.edit_slice(edit editor, 100, (_, edit _) => false) }
+  check(map.is_empty(), "a walk meets the keys that came before its first slice")
+}
+
 // Each walk starts with 100 keys. One sees the map grow, and the other sees it shrink back too.
 fn grow_and_shrink(count: Size) {
   var map = map_of(100), walks = [map.walk(), map.walk()]
@@ -82,5 +105,6 @@ fn main() {
   fill_a_second_map(1 << 18, 1 << 18, Loads {}, 1.05)
   fill_a_second_map(1 << 18, 1 << 20, Loads {}, 1.5)
   drain(1_000_000)
+  for first_size in [0, 1000] { start_before_loading(first_size) }
   grow_and_shrink(1_000_000)
 }

@@ -388,3 +388,30 @@ test "a walk can be kept in a record with its map, whose values can't be copied"
     expect office.tickets.get("{n}".pad_start(n % 50))?.expires == n
   }
 }
+
+fn is_level(map: SpiralMap<Int, Int>) -> Bool {
+  probes = map.probes()
+  probes.hit <= 1.05 and probes.miss <= 1.05
+}
+
+// test/walks.stet takes this to a million keys.
+test "a walk that's started before the map is loaded leaves it level as it empties it" {
+  first_size = each(0, 1000)
+  var map = map_of(first_size), walk = map.walk()
+  expect read_keys(map, edit walk, 0).is_empty()
+  for key in first_size..100_000 { map.put(key, key) }
+  for size in [50_000, 10_000, 2000] {
+    while map.size > size { _ = edit_keys(edit map, edit walk, 100, _ => false) }
+    expect is_level(map)
+  }
+
+  while not walk.has_ended() { _ = edit_keys(edit map, edit walk, 100, _ => false) }
+  expect map.is_empty()
+}
+
+test "a walk meets each key once if the map is loaded after its first slice" {
+  var map = map_of(1000), walk = map.walk(), met = read_keys(map, edit walk, 10)
+  for key in 1000..100_000 { map.put(key, key) }
+  met.append(read_to_end(map, edit walk, 100, 3000))
+  expect met.filter(key => key < 1000).sorted() == numbers(1000) and Set.of(met).size == met.size
+}
