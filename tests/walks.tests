@@ -415,3 +415,34 @@ test "a walk meets each key once if the map is loaded after its first slice" {
   met.append(read_to_end(map, edit walk, 100, 3000))
   expect met.filter(key => key < 1000).sorted() == numbers(1000) and Set.of(met).size == met.size
 }
+
+type Count = Int where 0 <= it <= 2000
+
+test "until its first slice, a walk is as good as a new one" (
+  sizes: [Count; 3],
+  seeds: [u64; 2],
+  limit: u8,
+  is_editing: Bool,
+) {
+  var map = map_of(sizes[0]), walk = map.walk()
+  for turn, seed in seeds {
+    expect read_keys(map, edit walk, 0).is_empty()
+    expect edit_keys(edit map, edit walk, 0, _ => false).is_empty()
+    map.retain((key, edit _) => key < sizes[turn + 1])
+    for key in map.size..sizes[turn + 1] { map.put(key, key) }
+    map.reseed(seed)
+  }
+
+  var twin = copy map, fresh = twin.walk()
+  while not fresh.has_ended() {
+    if is_editing {
+      expect edit_keys(edit map, edit walk, Int(limit) + 1, _ => false)
+        == edit_keys(edit twin, edit fresh, Int(limit) + 1, _ => false)
+    } else {
+      expect read_keys(map, edit walk, Int(limit) + 1)
+        == read_keys(twin, edit fresh, Int(limit) + 1)
+    }
+
+    expect walk.has_ended() == fresh.has_ended()
+  }
+}
