@@ -355,6 +355,8 @@ test "a slice passes about as many spans as its limit, even if they're all empty
   var map = SpiralMap<Int, Int>.new()
   for n in 0..2048 { map.put(n, n) }
   var walk = map.walk()
+  map.read_slice(edit walk, 1, (_, _) => {})  // This settles the route.
+  walk.waiting.clear()
   map.clear()
   if is_editing {
     map.edit_slice(edit walk, limit, (_, edit _) => true)
@@ -363,7 +365,7 @@ test "a slice passes about as many spans as its limit, even if they're all empty
   }
 
   // The route has 1,024 stretches.
-  expect walk.leg.route.passed == limit.round_up(spans_at_once) << 22
+  expect walk.leg.route.passed == (spans_at_once + limit.round_up(spans_at_once)) << 22
 }
 
 test "a walk keeps one leg for each seed, and a slice passes fewer spans if it has many" {

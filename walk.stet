@@ -24,8 +24,11 @@ type Leg { seed: u64, route: Route }
 
 pub fn Walk.has_ended(self) -> Bool { @waiting.is_empty() and @leg.route.has_ended() }
 
+fn Walk.has_begun(self) -> Bool { @leg.route.passed > 0 or not @earlier.is_empty() }
+
 // Starts a walk. It meets each key that stays in the map exactly once, and no key twice, whatever
-// is done to the map between its slices.
+// is done to the map between its slices. Until its first slice with a limit above 0, it's as good
+// as one that's started just then.
 pub fn SpiralMap.walk(self) -> Walk<K> {
   claim result.has_shown([]) and every key: K { result.is_due(key) }
 
@@ -119,6 +122,9 @@ fn SpiralMap.next_entry(self, edit walk: Walk<K>) -> u32? {
   }
 
   if walk.waiting.is_empty() {
+    // A route only spreads the keys evenly if it suits the map's size, so it's chosen at the last
+    // moment.
+    if not walk.has_begun() { walk.leg = @new_leg() }
     if walk.leg.seed != @seed { @change_legs(edit walk) }
     walk.waiting = @pass_keys(edit walk.leg.route)
     if not walk.earlier.is_empty() {

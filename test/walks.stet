@@ -76,10 +76,15 @@ fn start_before_loading(first_size: Size) {
   check(map.is_empty(), "a walk meets the keys that came before its first slice")
 }
 
-// Each walk starts with 100 keys. One sees the map grow, and the other sees it shrink back too.
+// Each walk takes its first slice with 100 keys. One sees the map grow, and the other sees it
+// shrink back too.
 fn grow_and_shrink(count: Size) {
   var map = map_of(100), walks = [map.walk(), map.walk()]
   var times_met = [List.filled(count, 0), List.filled(count, 0)]
+  for n in 0..2 {
+    map.read_slice(edit walks[n], 1, (key, _) => { times_met[n][key] += 1 })
+  }
+
   for key in 100..count { map.put(key, key) }
   for slice in 0..2 * count / 1000 {
     map.read_slice(edit walks[0], 1000, (key, _) => { times_met[0][key] += 1 })

@@ -113,7 +113,7 @@ test "a walk shows nothing more once the map is emptied" {
   expect read_to_end(map, edit walk, 100, 300).is_empty()
 }
 
-test "a walk asks for little memory at any size, even if the map grows manyfold" {
+test "a walk asks for little memory at any size" {
   (first_size, size) = each((1000, 1000), (50_000, 50_000), (0, 50_000))
   var map = map_of(first_size), walk = map.walk(), met = 0
   expect sim.bytes_allocated(() => { walk = map.walk() }) == 0
@@ -123,6 +123,16 @@ test "a walk asks for little memory at any size, even if the map grows manyfold"
   }
 
   expect met == size
+}
+
+test "a walk asks for little memory even if the map grows manyfold after its first slice" {
+  var map = map_of(100), walk = map.walk(), met = read_keys(map, edit walk, 1).size
+  for key in 100..50_000 { map.put(key, key) }
+  while not walk.has_ended() {
+    expect sim.bytes_allocated(() => map.read_slice(edit walk, 1, (_, _) => { met += 1 })) < 4000
+  }
+
+  expect met > 25_000
 }
 
 test "a walk meets each key once, wherever in it the map gets a new seed" {
