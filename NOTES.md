@@ -16,7 +16,8 @@
 4. Space that a retired bucket leaves is used again before more is requested.
 5. Lookups take about as many probes at one size as at any other. That's so with an ordinary hash of
    my own too, wherever in the key it's used, so long as it gives different values different
-   numbers.
+   numbers. But if a map grows manyfold after a walk's first slice with a limit above 0, that walk
+   may crowd the map that it removes from, or one that it fills.
 6. When I remove keys, I get their memory back.
 7. If I give my keys a hash, that's the hash the map goes by. No key type that compiles is stored by
    one hash and looked up by another.

@@ -456,3 +456,32 @@ test "until its first slice, a walk is as good as a new one" (
     expect walk.has_ended() == fresh.has_ended()
   }
 }
+
+// These are README.md's ways out.
+test "a new seed or a new walk keeps both maps level if the first has grown manyfold" {
+  has_new_seed = each(true, false)
+  var map = map_of(1000), second = SpiralMap<Int, Int>.new(), walk = map.walk()
+  _ = read_keys(map, edit walk, 1)
+  for key in 1000..100_000 { map.put(key, key) }
+  if has_new_seed { map.reseed(1) } else { walk = map.walk() }
+  for size in [99_000, 50_000, 10_000, 5000] {
+    while map.size > size {
+      for key in edit_keys(edit map, edit walk, 100, _ => false) { second.put(key, key) }
+    }
+
+    expect is_level(map) and is_level(second)
+  }
+}
+
+test "a second map with a seed of its own stays level if the first has grown manyfold" {
+  var map = map_of(1000), second = SpiralMap<Int, Int>.new(seed: 1), walk = map.walk()
+  _ = read_keys(map, edit walk, 1)
+  for key in 1000..100_000 { map.put(key, key) }
+  for size in [1000, 10_000, 50_000] {
+    while second.size < size {
+      for key in read_keys(map, edit walk, 100) { second.put(key, key) }
+    }
+
+    expect is_level(second)
+  }
+}
