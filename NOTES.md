@@ -46,7 +46,6 @@
   It frees the entries that it removes up to 32 at a time, and all of them before it ends.
 - `clear` keeps the thresholds and the latest seed, and sets the counts of steps back to 0.
 - Starting a walk is as quick at any size, and asks for no memory.
-- If a slice's closure edits a value and then fails, the edit stands, and the entry is shown again.
 - A walk's order through a map that's left alone doesn't depend on the limits.
 - `reseed` gives back the old buckets before it makes the new ones. Their free room may differ.
 - A walk remembers each seed that it has gone by, until it's dropped. If the map goes back to one of

@@ -485,3 +485,27 @@ test "a second map with a seed of its own stays level if the first has grown man
     expect is_level(second)
   }
 }
+
+test "an entry that a closure always fails on is edited each time, until it's removed" {
+  var map = SpiralMap<Int, Int>.new(), sizes = List<Int>()
+  for key in 0..1000 { map.put(key, 0) }
+  var walk = map.walk()
+  while sizes.size < 3 {
+    expect not walk.has_ended()
+    map.edit_slice(edit walk, 100, (key, edit value) => {
+      value += 1
+      if key == 777 { fail Refused {} }
+      false
+    }) catch Refused {} {
+      sizes.push(map.size)
+    }
+  }
+
+  expect map.get(777) == 3 and map.size == sizes[0]
+  map.remove(777)
+  for _ in 0..30 {
+    expect not edit_keys(edit map, edit walk, 100, _ => false).has(777)
+  }
+
+  expect walk.has_ended() and map.is_empty()
+}
