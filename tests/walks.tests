@@ -509,3 +509,9 @@ test "an entry that a closure always fails on is edited each time, until it's re
 
   expect walk.has_ended() and map.is_empty()
 }
+
+test "new walks start at the same place" {
+  map = map_of(1000)
+  var walk = map.walk(), next_walk = map.walk()
+  expect read_keys(map, edit walk, 10) == read_keys(map, edit next_walk, 10)
+}
