@@ -1,11 +1,7 @@
 # Notes
 
 ## Open questions
-- A walk has to keep rules 8 and 9 across a change of seed, without more memory for each key. So it
-  goes through the map again under each new seed, and skips the keys that it has already passed. It
-  ends once it has been all the way through under one seed. If the map keeps getting seeds that it
-  has never had, each sooner than that, the walk doesn't end until they stop. Is that all right,
-  given that a new seed is rare?
+There are none.
 
 ## Rules that must always hold
 1. I can find every key that I put in and haven't removed, with its latest value, and no other key.

@@ -515,3 +515,14 @@ test "new walks start at the same place" {
   var walk = map.walk(), next_walk = map.walk()
   expect read_keys(map, edit walk, 10) == read_keys(map, edit next_walk, 10)
 }
+
+test "with ever more seeds, a kept walk soon meets almost nothing, but new ones go on" {
+  var map = map_of(1000), kept = map.walk(), met = (0, 0)
+  for seed in 1..=40 {
+    map.reseed(u64(seed) << 32)
+    var fresh = map.walk()
+    met = (read_keys(map, edit kept, 100).size, read_keys(map, edit fresh, 100).size)
+  }
+
+  expect not kept.has_ended() and met.0 <= 2 and met.1 >= 50
+}
