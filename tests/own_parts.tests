@@ -184,3 +184,15 @@ test "lookups are level with a plain hash, whatever kind of type has it" (seed: 
   expect_level_in_any_order(seed, n => Slot(n))
   expect_level_in_any_order<Choice>(seed, n => :numbered(n))
 }
+
+data Link { from: Part, to: Part }
+
+// This is README.md's way to hash several fields.
+Link is Hash {
+  fn hash(self, state: u64) -> u64 { Hash.hash((@from, @to), state) }
+}
+
+test "lookups are level with a line that hashes a tuple of its fields" (recipe: Recipe, seed: u64) {
+  parts = List.filled_by(32, number => Part { number, recipe })
+  expect_level_grid(seed, (a, b) => Link { from: parts[a], to: parts[b] })
+}
