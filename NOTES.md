@@ -1,28 +1,23 @@
 # Notes
 
-## Open questions
-There are none.
-
 ## Rules that must always hold
 1. I can find every key that I put in and haven't removed, with its latest value, and no other key.
-   That's so whichever call added it, whether I look by the key or by its view, and between any two
-   steps of growing or shrinking.
+   That's so whichever call added it, whether I look by the key or by its view, between any two
+   steps of growing or shrinking, and after a new seed.
 2. A growth step moves keys from only one bucket, and no insert takes more than one step.
 3. The table doesn't seesaw: adding and removing a key, over and over, doesn't keep resizing it.
-4. Space that a retired bucket leaves is used again before more is requested.
-5. Lookups take about as many probes at one size as at any other. That's so with an ordinary hash of
-   my own too, wherever in the key it's used, so long as it gives different values different
-   numbers. But if a map grows manyfold after a walk's first slice with a limit above 0, that walk
-   may crowd the map that it removes from, or one that it fills.
-6. When I remove keys, I get their memory back.
-7. If I give my keys a hash, that's the hash the map goes by. No key type that compiles is stored by
-   one hash and looked up by another.
-8. A walk meets every key that stays in the map exactly once, and no key twice, whatever I do between
+4. When I remove keys, I get their memory back. Space that a retired bucket leaves is used again
+   before more is requested.
+5. Lookups take about as many probes at one size as at any other, and a new seed spreads keys that
+   have crowded. Both are so with an ordinary hash of my own too, wherever in the key it's used and
+   whether or not it uses its state, so long as it gives different values different numbers. But if
+   a map grows manyfold after a walk's first slice with a limit above 0, that walk may crowd the map
+   that it removes from, or one that it fills.
+6. The map goes by my keys' own hash, if I give them one, and by its latest seed alone. No key type
+   that compiles is stored by one hash and looked up by another.
+7. A walk meets every key that stays in the map exactly once, and no key twice, whatever I do between
    slices.
-9. A slice shows no more entries than its limit, and never stops for the whole table.
-10. A new seed loses no key, and changes no value.
-11. Once the seed is changed, lookups go by the new seed alone.
-12. A new seed spreads keys whose hashes differ, whether or not my hash uses its state.
+8. A slice shows no more entries than its limit, and never stops for the whole table.
 
 ## Other rules
 - A probe is the reading of one block of up to 11 keys, and not the comparing of one key.
@@ -43,6 +38,6 @@ There are none.
 - `clear` keeps the thresholds and the latest seed, and sets the counts of steps back to 0.
 - Starting a walk is as quick at any size, and asks for no memory.
 - A walk's order through a map that's left alone doesn't depend on the limits.
-- `reseed` gives back the old buckets before it makes the new ones. Their free room may differ.
-- A walk remembers each seed that it has gone by, until it's dropped. If the map goes back to one of
-  them, the walk goes on from where it had got to under that seed.
+- After `reseed`, the buckets' free room may differ from what it was.
+- If the map goes back to a seed that a walk has gone by, the walk goes on from where it had got to
+  under that seed.
