@@ -11,6 +11,14 @@ test "it's an ordinary map" {
   expect ages.remove("Ann") == 36 and ages.is_empty()
 }
 
+test "it counts words" {
+  var counts = SpiralMap<Text, Int>.new()
+  for word in "to be or not to be".split(' ') { counts.get_or_insert(word, 0) += 1 }
+  counts.remove("or")
+  expect counts.iter().map(((word, count)) => "{word} {count}") == ["to 2", "be 2", "not 1"]
+  expect counts.probes().hit == 1.0
+}
+
 // Keys in one group have the same hash, so only comparing them can tell them apart.
 data Clashing { id: Int, group: Int }
 
@@ -139,6 +147,17 @@ test "a value is only made for a new key, and a failure to make it changes nothi
   expect map.keys() == [1]
 }
 
+test "a failure to make a value doesn't take the step that its key would have" {
+  var map = SpiralMap<Int, Int>.new()
+  for n in 0..400 { map.put(n, n) }
+  before = (map.steps, map.memory())
+  expect map.bucket_count() == 100
+  expect map.get_or_insert_by(400, refuse) fails Refused {}
+  expect map.size == 400 and map.bucket_count() == 100 and (map.steps, map.memory()) == before
+  expect map.get_or_insert_by(400, () => 7) == 7
+  expect map.size == 401 and map.bucket_count() == 101 and map.get(400) == 7
+}
+
 test "a retain that fails partway leaves a map that works" {
   var map = SpiralMap<Int, Int>.new()
   for n in 0..100 { map.put(n, n) }
@@ -167,6 +186,19 @@ test "maps are equal when their entries are, and a copy is independent" {
   expect changed != a and a == b
   changed.remove(3)
   expect changed != a and a != changed
+}
+
+test "thresholds, seeds and order don't count toward equality" {
+  var a = SpiralMap<Int, Int>.new(Loads { grow_above: 2, shrink_at: 1 })
+  var b = SpiralMap<Int, Int>.new(Loads { grow_above: 255, shrink_at: 100 }, 7)
+  for n in 0..1000 {
+    a.put(n, n)
+    b.put(999 - n, 999 - n)
+  }
+
+  expect a.bucket_count() == 500 and b.bucket_count() == 4 and a == b and b == a
+  b.put(500, 0)
+  expect a != b and b != a
 }
 
 test "maps that differ in any one entry aren't equal" {
@@ -225,6 +257,21 @@ test "a slice finds a List, and a tuple is a key too" {
   bytes: [u8] = [1, 2, 3]
   expect lists.get(bytes[1..]) == 1 and lists.get(bytes) is none
   expect pairs.get(("a", 2)) == 1 and pairs.get(("a", 3)) is none
+}
+
+test "texts are told apart on both sides of the longest that has a copy" {
+  long = "é".repeat(15)
+  texts: List<Text> = ["", "\0", "\0\0", long, long + "a", long + "é", long + "è", long + "éa"]
+  var map = SpiralMap<Text, Int>.new()
+  for n, text in texts { map.put(text, n) }
+  for n, text in texts { expect map.get(text) == n }
+  map.remove("")
+  map.remove(long + "é")
+  for n, text in texts {
+    expect map.get(text) == if n is 0 | 5 { none } else { some(n) }
+  }
+
+  expect map.values() == [7, 1, 2, 3, 4, 6]
 }
 
 data Booking { room: Int, start: Moment, length: Duration }

@@ -30,6 +30,20 @@ fn expect_level<K: MapKey>(count: Size, key_for: fn(Int) -> K) {
   expect probes.hit <= 1.05 and probes.miss <= 1.05
 }
 
+fn expect_keys_moved<K: MapKey>(keys_moved: Size, key_for: fn(Int) -> K) {
+  var map = SpiralMap<K, Int>.new(seed: 12_345)
+  for n in 0..10_000 { map.put(key_for(n), n) }
+  expect map.bucket_count() == 2500 and map.steps.keys_moved == keys_moved
+}
+
+// These counts change with any change to how a hash is mixed, and so does the order of a walk.
+test "each kind of hash places its keys where it always has" {
+  expect_keys_moved(14_404, n => n)
+  expect_keys_moved(14_388, n => (n / 100, n % 100))
+  expect_keys_moved(14_375, n => id(n))
+  expect_keys_moved(14_364, n => (n / 100, id(n % 100)))
+}
+
 data Account { name: Text, kind: Id }
 
 // test/scale.stet takes the pairs in these two tests to a million keys.

@@ -65,6 +65,26 @@ test "the order doesn't depend on the limits, and a limit of 0 does nothing" {
   expect walk.has_ended() and met == read_to_end(map, edit whole, 1 << 56, 1)
 }
 
+test "a copy of a walk goes on by itself from the same place" {
+  map = map_of(1000)
+  var walk = map.walk()
+  first = read_keys(map, edit walk, 10)
+  var copied = copy walk
+  rest = read_to_end(map, edit walk, 10, 300)
+  expect not copied.has_ended()
+  expect read_to_end(map, edit copied, 10, 300) == rest and (first + rest).sorted() == numbers(1000)
+}
+
+test "a walk of an empty map ends at its first real slice, and stays ended" {
+  var map = map_of(0), walk = map.walk()
+  expect not walk.has_ended()
+  expect read_keys(map, edit walk, 0).is_empty() and not walk.has_ended()
+  expect read_keys(map, edit walk, 1).is_empty() and walk.has_ended()
+  for key in 0..100 { map.put(key, key) }
+  map.reseed(1)
+  expect read_keys(map, edit walk, 100).is_empty() and walk.has_ended()
+}
+
 test "a walk meets each key of a map of any small size" {
   loads = each(Loads {}, Loads { grow_above: 2, shrink_at: 1 }, Loads { grow_above: 255 })
   for size in 0..150 {
