@@ -12,13 +12,21 @@ pub trait Hash reads {
   // and it doesn't matter in which bits. It needn't use the state.
   hash(self, state: u64) -> u64 uses nothing
 
-  // Set for the commonest keys, whose hashes end with mix_word. Doing that twice slows Ints by 10%.
-  internal const is_spread: Bool = false
-
-  // Set for each hash in this file that's known to mix its value with all of the state. A caller's
-  // line can't set it.
-  internal const is_built_in: Bool = Self.is_spread
+  internal const kind: HashKind = :own
 }
+
+// Says how much more mixing a type's hash gets.
+//
+//                 as a whole key           as a part of a larger key
+//     own         mixed with the seed      mixed with the state
+//     built_in    mixed once more          used as it is
+//     direct      used as it is            used as it is
+//
+// A caller's hash is always `own`. A new type in this package is `built_in`, provided that its hash
+// mixes its value with all of the state. `direct` is a shortcut for the commonest keys, whose
+// hashes end with mix_word, since doing that twice slows Ints by 10%. Changing a type's kind moves
+// its keys, and so changes the order of a walk.
+internal type HashKind = own | built_in | direct
 
 // A type that a SpiralMap can have as its key, which is any that has a Hash and owns its contents.
 // It's looked up by its View, so that a Str can find a Text and a slice can find a List without
@@ -84,26 +92,33 @@ every other Hash is MapKey {
 
 // Makes the high bits of a K's hash, which choose the bucket, depend on all 64 and on the seed.
 pub inline fn spread<K: Hash>(hash: u64, seed: u64) -> u64 {
-  if K.is_spread {
-    hash
-  } else if K.is_built_in {
-    mix_word(hash, 0)
-  } else {
-    mix_own_hash(hash, seed)
+  match K.kind {
+    :own => mix_own_hash(hash, seed)
+    // This hash has the seed in it already, so the last round needs no state.
+    :built_in => mix_word(hash, 0)
+    :direct => hash
   }
 }
 
 // Mixes one part of a larger key into the state that the parts before it have left.
 inline fn mix_part<T: Hash>(part: T, state: u64) -> u64 {
   hash = part.hash(state)
-  if T.is_built_in { hash } else { mix_own_hash(hash, state) }
+  match T.kind {
+    :own => mix_own_hash(hash, state)
+    :built_in | :direct => hash
+  }
 }
 
 // A caller's hash may ignore its state, or barely change it, so this mixes the two again. The state
 // is scrambled first, or a hash such as `state ^ id` would cancel it.
 inline fn mix_own_hash(hash: u64, state: u64) -> u64 {
-  mix_word(hash, fold(state, 0xba7c_9045_f12c_7f99))
+  mix_word(hash, fold(state, state_scrambler))
 }
+
+// A caller's hash that multiplied its state by the same number could cancel the scrambled state
+// too. So this is one that they're unlikely to use, and not a well-known one such as the golden
+// ratio. One test in tests/seeds.tests passes with only about half of the numbers that would do.
+const state_scrambler: u64 = 0xba7c_9045_f12c_7f99
 
 inline fn mix_word(word: u64, state: u64) -> u64 {
   fold(word ^ state ^ 0x4528_21e6_38d0_1377, 0xbe54_66cf_34e9_0c6d) *% 0x9e37_79b9_7f4a_7c15
@@ -145,82 +160,82 @@ fn mix_items<T: Hash>(items: [T], state: u64) -> u64 {
 }
 
 Int is Hash {
-  is_spread = true
+  kind = :direct
   fn hash(self, state: u64) -> u64 { mix_word(u64.wrap(self), state) }
 }
 
 i8 is Hash {
-  is_spread = true
+  kind = :direct
   fn hash(self, state: u64) -> u64 { mix_word(u64.wrap(self), state) }
 }
 
 i16 is Hash {
-  is_spread = true
+  kind = :direct
   fn hash(self, state: u64) -> u64 { mix_word(u64.wrap(self), state) }
 }
 
 i32 is Hash {
-  is_spread = true
+  kind = :direct
   fn hash(self, state: u64) -> u64 { mix_word(u64.wrap(self), state) }
 }
 
 u8 is Hash {
-  is_spread = true
+  kind = :direct
   fn hash(self, state: u64) -> u64 { mix_word(self, state) }
 }
 
 u16 is Hash {
-  is_spread = true
+  kind = :direct
   fn hash(self, state: u64) -> u64 { mix_word(self, state) }
 }
 
 u32 is Hash {
-  is_spread = true
+  kind = :direct
   fn hash(self, state: u64) -> u64 { mix_word(self, state) }
 }
 
 u64 is Hash {
-  is_spread = true
+  kind = :direct
   fn hash(self, state: u64) -> u64 { mix_word(self, state) }
 }
 
 Bool is Hash {
-  is_built_in = true
+  kind = :built_in
   fn hash(self, state: u64) -> u64 { mix_word(u64(Int(self)), state) }
 }
 
 Char is Hash {
-  is_built_in = true
+  kind = :built_in
   fn hash(self, state: u64) -> u64 { mix_word(u64(Int(self)), state) }
 }
 
 Text is Hash {
-  is_spread = true
+  kind = :direct
   fn hash(self, state: u64) -> u64 { mix_bytes(@bytes, state) }
 }
 
 Str is Hash {
-  is_built_in = true
+  kind = :built_in
   fn hash(self, state: u64) -> u64 { mix_bytes(@bytes, state) }
 }
 
 Slice<T: Hash> is Hash {
-  is_built_in = true
+  kind = :built_in
   fn hash(self, state: u64) -> u64 { mix_items(self, state) }
 }
 
 List<T: Hash> is Hash {
-  is_built_in = true
+  kind = :built_in
   fn hash(self, state: u64) -> u64 { mix_items(self, state) }
 }
 
 Array<T: Hash, n> is Hash {
-  is_built_in = true
+  kind = :built_in
   fn hash(self, state: u64) -> u64 { mix_items(self, state) }
 }
 
 i128 is Hash {
-  is_built_in = true
+  kind = :built_in
   fn hash(self, state: u64) -> u64 {
     mix_word(u64.wrap(self >> 64), mix_word(u64.wrap(self), state))
   }
@@ -228,17 +243,17 @@ i128 is Hash {
 
 // The times don't fit the block for wrappers, and a caller isn't allowed to give them lines.
 Duration is Hash {
-  is_built_in = true
+  kind = :built_in
   fn hash(self, state: u64) -> u64 { @micros().hash(state) }
 }
 
 Moment is Hash {
-  is_built_in = true
+  kind = :built_in
   fn hash(self, state: u64) -> u64 { @micros().hash(state) }
 }
 
 MonotonicTime is Hash {
-  is_built_in = true
+  kind = :built_in
   fn hash(self, state: u64) -> u64 { (self - MonotonicTime.distant_past()).hash(state) }
 }
 
@@ -248,17 +263,17 @@ every MapKey is Hash {
 }
 
 every Index is Hash {
-  is_built_in = true
+  kind = :built_in
   fn hash(self, state: u64) -> u64 { Int(self).hash(state) }
 }
 
 every Decimal is Hash {
-  is_built_in = true
+  kind = :built_in
   fn hash(self, state: u64) -> u64 { @units.hash(state) }
 }
 
 every record of Hash is Hash {
-  is_built_in = true
+  kind = :built_in
   fn hash(self, state: u64) -> u64 {
     var mixed = state
     for part in Self { mixed = mix_part(self[part], mixed) }
@@ -267,7 +282,7 @@ every record of Hash is Hash {
 }
 
 every wrapper of Hash is Hash {
-  is_built_in = true
+  kind = :built_in
   fn hash(self, state: u64) -> u64 {
     var mixed = state
     for part in Self { mixed = mix_part(self[part], mixed) }
@@ -276,7 +291,7 @@ every wrapper of Hash is Hash {
 }
 
 every variant of Hash is Hash {
-  is_built_in = true
+  kind = :built_in
   fn hash(self, state: u64) -> u64 {
     match self {
       for case(values) => {
