@@ -1,6 +1,6 @@
-// What a map asks of its keys, and how it spreads their hashes. built_in_keys.stet gives these
-// traits to integers, text, times, lists and optionals, and to the tuples, variants and `data`
-// records that are made of those.
+// What a map asks of its keys, and how it turns them into positions. built_in_keys.stet gives
+// these traits to integers, text, times, lists and optionals, and to the tuples, variants and
+// `data` records that are made of those.
 //
 // Careful: the built-in hash is quick and not cryptographic. If an attacker chooses the keys, give
 // the key's type a line of its own that calls std's siphash.
@@ -8,6 +8,7 @@
 part built_in_keys, proofs/hashing
 
 import type_parts { Array, Slice }
+import ./address { Position, quick_position_of }
 import ./mixing { mix_bytes, mix_own_hash, mix_word }
 import ./short_text { ShortText }
 
@@ -66,8 +67,16 @@ fn refuse_two_hashes<K: MapKey>() -> Bool {
   true
 }
 
+pub inline fn position_of_key<K: Hash>(key: K, seed: u64) -> Position {
+  quick_position_of(spread<K>(key.hash(seed), seed))
+}
+
+pub inline fn position_of_view<K: MapKey>(view: K.View, seed: u64) -> Position {
+  quick_position_of(spread<K>(K.hash_view(view, seed), seed))
+}
+
 // Makes the high bits of a K's hash, which choose the bucket, depend on all 64 and on the seed.
-pub inline fn spread<K: Hash>(hash: u64, seed: u64) -> u64 {
+inline fn spread<K: Hash>(hash: u64, seed: u64) -> u64 {
   match K.kind {
     :own => mix_own_hash(hash, seed)
     // This hash has the seed in it already, so the last round needs no state.

@@ -10,10 +10,10 @@ pub module
 
 part walk, proofs/spiral, proofs/retain, proofs/laws, proofs/walk, proofs/walk_laws
 
-import ./address { Position, quick_position_of }
+import ./address { Position }
 import ./block { Item, item_for }
 import ./buckets { Buckets, Found, Spot }
-import ./hashing
+import ./hashing { position_of_key, position_of_view }
 import ./loads
 import ./pages { Pages }
 import ./route { Route, Span }
@@ -327,16 +327,10 @@ fn SpiralMap.has_entry<K, V: Equal>(self, key: K, value: V) -> Bool {
   @find_key(key, @home_of_key(key)) is some(index) and @entries.at(index).value == value
 }
 
-inline fn position_of_hash<K: Hash>(hash: u64, seed: u64) -> Position {
-  quick_position_of(hashing.spread<K>(hash, seed))
-}
-
-inline fn SpiralMap.position(self, key: K) -> Position {
-  position_of_hash<K>(key.hash(@seed), @seed)
-}
+inline fn SpiralMap.position(self, key: K) -> Position { position_of_key(key, @seed) }
 
 inline fn SpiralMap.home(self, key: K.View) -> Home {
-  @buckets.home(position_of_hash<K>(K.hash_view(key, @seed), @seed))
+  @buckets.home(position_of_view<K>(key, @seed))
 }
 
 inline fn SpiralMap.home_of_key(self, key: K) -> Home { @buckets.home(@position(key)) }

@@ -161,7 +161,7 @@ fn was_passed<K: MapKey>(key: K, legs: [Leg]) -> Bool {
 
   for leg in reverse legs {
     // A cell leaves out its position's lowest bit.
-    if leg.route.is_past(position_of_hash<K>(key.hash(leg.seed), leg.seed) & ~1) { return true }
+    if leg.route.is_past(position_of_key(key, leg.seed) & ~1) { return true }
   }
 
   false

@@ -57,11 +57,11 @@ spec fn has_cells_for<K: MapKey>(buckets: Buckets, keys: [K], seed: u64, gone: u
 }
 
 spec fn item_of<K: MapKey>(key: K, seed: u64, index: Int) -> Item {
-  item_for(position_of_hash<K>(key.hash(seed), seed), u32.wrap(index))
+  item_for(position_of_key(key, seed), u32.wrap(index))
 }
 
 spec fn SpiralMap.is_home_of(self, key: K, home: Home) -> Bool {
-  home == turn.home_of(position_of_hash<K>(key.hash(@seed), @seed), @buckets.count())
+  home == turn.home_of(position_of_key(key, @seed), @buckets.count())
 }
 
 spec fn SpiralMap.lacks(self, key: K) -> Bool {
