@@ -21,6 +21,9 @@ pub const max_buckets = 1 << 31
 pub type BucketCount = Int where 1 <= it <= max_buckets
 pub type Bucket = Int where 1 <= it < 2 * max_buckets
 
+// How many of a position's bits choose a bucket.
+internal type Level = Int where 0 <= it <= 32
+
 // As fractions of 2^64, these are 1 - ln 2 and 3 ln 2 - 2. They give position_of's curve the slope
 // of 2^x at both ends, so that there's no jump in load where one turn meets the next.
 const base_weight: u64 = 0x4e8d_e808_2e30_8654
@@ -55,6 +58,9 @@ pub inline fn bucket_of(position: Position, count: BucketCount) -> Bucket {
   is_retired = (path >> shift) < count
   path >> (shift - Int(is_retired))
 }
+
+// A bucket's number is a leading 1, and then the bits that choose it.
+internal inline fn bucket_level(bucket: Bucket) -> Level { bucket.bit_width() - 1 }
 
 // Returns the slot that stores a bucket. An even bucket takes over the slot of the one that it came
 // from, and an odd one gets the next new slot, so n buckets fill exactly the slots below n.

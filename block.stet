@@ -14,13 +14,10 @@
 
 part proofs/block
 
-import ./address { Bucket, Position }
+import ./address { Bucket, Level, Position, bucket_level }
 
 pub const block_cells = 11
 pub const block_bytes = 64
-
-// How many of a position's bits choose a bucket. That's all of its number but the leading 1.
-pub type Level = Int where 0 <= it <= 32
 
 pub type Lane = Int where 0 <= it < block_cells
 
@@ -57,7 +54,7 @@ pub inline fn Cell.entry(self, mask: u32) -> u32 { @word & mask }
 pub inline fn Cell.position(self, bucket: Bucket) -> Position {
   claim if covers(bucket, @item(bucket).position) { result == @item(bucket).position }
 
-  level = bucket.bit_width() - 1
+  level = bucket_level(bucket)
   u32.wrap(bucket << (32 - level)) | ((@word >> level) & ~511) | (u32(@tag) << 1)
 }
 
@@ -244,6 +241,7 @@ pub spec fn item_for(position: Position, entry: u32) -> Item {
   Item { position: position & ~1, entry }
 }
 
+// This doesn't call bucket_level, so that the claims would catch a slip in that.
 pub spec fn level_of(bucket: Bucket) -> Level { bucket.bit_width() - 1 }
 
 // Whether a bucket's number is a 1 followed by the position's first bits.

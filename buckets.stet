@@ -6,9 +6,9 @@
 
 part proofs/chains, proofs/buckets, proofs/edits, proofs/steps, proofs/spans
 
-import ./address { Bucket, BucketCount, Position, bucket_of, slot_of }
+import ./address { Bucket, BucketCount, Level, Position, bucket_level, bucket_of, slot_of }
 import ./block {
-  cell_was_popped, empty_block_has_no_items, Block, Cell, Item, Lane, Level, Link, block_bytes,
+  cell_was_popped, empty_block_has_no_items, Block, Cell, Item, Lane, Link, block_bytes,
   block_cells, covers, entry_mask, item_for, level_of, no_link, stands_for,
 }
 import ./pages { Pages }
@@ -145,7 +145,7 @@ pub fn Buckets.list_entries(self, span: Span, edit entries: List<u32>) {
   }
 
   bucket = bucket_of(span.first, @count())
-  mask = entry_mask(bucket.bit_width() - 1)
+  mask = entry_mask(bucket_level(bucket))
   var link = no_link
   proof if is_ready { nothing_is_listed_yet(self, span, entries) }
   loop {
@@ -463,7 +463,7 @@ inline fn Buckets.add_cells(edit self, block: Block, bucket: Bucket) -> Size {
     }
   }
 
-  mask = entry_mask(bucket.bit_width() - 1)
+  mask = entry_mask(bucket_level(bucket))
   var rest = copy block
   for done in 0..block.size() {
     invariant @count() == was.count() and rest.size() == block.size() - done

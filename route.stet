@@ -10,7 +10,7 @@ part proofs/route
 
 must not panic
 
-import ./address { BucketCount, Position, bucket_of }
+import ./address { BucketCount, Position, bucket_level, bucket_of }
 
 const position_count = 1 << 32
 
@@ -74,7 +74,7 @@ pub fn Route.advance(edit self, count: BucketCount) -> Span? {
 
   place = try u32.of(@passed)
   first = @reorder(place)
-  shared_bits = max(@stretch_bits, bucket_of(first, count).bit_width() - 1)
+  shared_bits = max(@stretch_bits, bucket_level(bucket_of(first, count)))
   low_bits = u32.max_value() >> shared_bits
   proof span_is_next(self, place, shared_bits)
   proof span_is_in_its_bucket(first, count, shared_bits)

@@ -1,8 +1,8 @@
 // The spiral's mapping for one number of buckets, with all that doesn't depend on the key worked
 // out beforehand.
 
-import ./address { BucketCount, Position, bucket_of }
-import ./block { Level, level_of }
+import ./address { BucketCount, Level, Position, bucket_level, bucket_of }
+import ./block { level_of }
 import ./loads { Loads }
 
 pub type Turn {
@@ -22,7 +22,7 @@ pub type Turn {
 pub data Home { position: Position, slot: Size, level: Level }
 
 pub inline fn Turn.new(count: BucketCount) -> Turn {
-  level = count.bit_width() - 1
+  level = bucket_level(count)
   boundary = u32.wrap(count << (32 - level))
   Turn { count, spare_bits: 32 - level, boundary, entry_mask: block.entry_mask(level) }
 }
