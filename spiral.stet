@@ -349,12 +349,7 @@ inline fn SpiralMap.guess(self, key: K.View, home: Home) -> Found? {
     cell_leads_to_an_entry(self, found, wanted)
   }
 
-  is_match = if K.short_copy_of_view(key) is some(short) {
-    @copies.at(found.entry).is_same_as(short)
-  } else {
-    @entries.at(found.entry).key.matches(key)
-  }
-
+  is_match = @has_key_at(found.entry, K.short_copy_of_view(key), each => each.matches(key))
   if is_match { found } else { none }
 }
 
@@ -363,19 +358,65 @@ inline fn SpiralMap.search(self, key: K.View, home: Home) -> Found? {
   spec is_ready = @is_valid() and @is_home_of(wanted, home)
   claim if is_ready { @is_answer(result, wanted) }
 
-  proof if is_ready { key_has_a_cell(self, wanted) }
-  if @buckets.rules_out(home) { return none }
-  @search_bucket(key, home.position)
-}
-
-fn SpiralMap.search_bucket(self, key: K.View, position: Position) -> Found? {
-  spec wanted = K.from_view(key)
-  spec is_ready = @is_valid() and @is_home_of(wanted, @buckets.home(position))
-  claim if is_ready { @is_answer(result, wanted) }
-
-  found = @buckets.find(@buckets.home(position), entry => @entries.at(entry).key.matches(key))
   proof if is_ready {
     view_is_lawful<K>(key)
+    key_has_a_cell(self, wanted)
+  }
+
+  if @buckets.rules_out(home) { return none }
+  @search_bucket(home.position, proof_only(wanted), each => each.matches(key))
+}
+
+// Takes the steps of `guess` and `search` for a whole key, and returns its entry's index. It can't
+// call those, since `as_view` copies a key that's its own View. It tries to rule the key out first,
+// because the key of a `put` is usually new. That saves an insert of an Int 2% of its instructions.
+inline fn SpiralMap.find_key(self, key: K, home: Home) -> u32? {
+  spec is_ready = @is_valid() and @is_home_of(key, home)
+  claim if is_ready { @is_index_of(result, key) }
+
+  proof if is_ready {
+    key_is_lawful(key)
+    key_has_a_cell(self, key)
+  }
+
+  if @buckets.rules_out(home) { return none }
+  if @buckets.guess(home) is some(found) {
+    proof if is_ready { cell_leads_to_an_entry(self, found, key) }
+    if @has_key_at(found.entry, key.short_copy(), each => each == key) { return found.entry }
+  }
+
+  @search_bucket(home.position, proof_only(key), each => each == key)?.entry
+}
+
+// Compares an entry's key by its short copy if the wanted key has one, and otherwise by
+// `is_wanted`.
+inline fn SpiralMap.has_key_at(
+  self,
+  index: u32,
+  short: ShortText?,
+  is_wanted: fn(K) -> Bool,
+) -> Bool {
+  if short is some(wanted) {
+    @copies.at(index).is_same_as(wanted)
+  } else {
+    is_wanted(@entries.at(index).key)
+  }
+}
+
+// Reads the whole of a bucket. It isn't inline, since few lookups get this far.
+fn SpiralMap.search_bucket(
+  self,
+  position: Position,
+  wanted: ProofOnly<K>,
+  is_wanted: fn(K) -> Bool,
+) -> Found? {
+  spec is_ready = @is_valid()
+    and @is_home_of(wanted, @buckets.home(position))
+    and every key: K { is_wanted(key) == identical(key, wanted) }
+  claim if is_ready { @is_answer(result, wanted) }
+
+  found = @buckets.find(@buckets.home(position), entry => is_wanted(@entries.at(entry).key))
+  proof if is_ready {
     if found is some(cell) {
       cell_leads_to_an_entry(self, cell, wanted)
     } else {
@@ -384,43 +425,6 @@ fn SpiralMap.search_bucket(self, key: K.View, position: Position) -> Found? {
   }
 
   found
-}
-
-// The same, for a key that isn't a view. It returns the entry's index.
-inline fn SpiralMap.find_key(self, key: K, home: Home) -> u32? {
-  spec is_ready = @is_valid() and @is_home_of(key, home)
-  claim if is_ready { @is_index_of(result, key) }
-
-  proof if is_ready { key_has_a_cell(self, key) }
-  if @buckets.rules_out(home) { return none }
-  if @buckets.guess(home) is some(found) {
-    proof if is_ready { cell_leads_to_an_entry(self, found, key) }
-    is_match = if key.short_copy() is some(short) {
-      @copies.at(found.entry).is_same_as(short)
-    } else {
-      @entries.at(found.entry).key == key
-    }
-
-    if is_match { return found.entry }
-  }
-
-  @search_bucket_for_key(key, home.position)
-}
-
-fn SpiralMap.search_bucket_for_key(self, key: K, position: Position) -> u32? {
-  spec is_ready = @is_valid() and @is_home_of(key, @buckets.home(position))
-  claim if is_ready { @is_index_of(result, key) }
-
-  found = @buckets.find(@buckets.home(position), entry => @entries.at(entry).key == key)
-  proof if is_ready {
-    if found is some(cell) {
-      cell_leads_to_an_entry(self, cell, key)
-    } else {
-      key_has_a_cell(self, key)
-    }
-  }
-
-  found?.entry
 }
 
 // Adds an entry whose key is new, and returns its index.
