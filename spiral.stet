@@ -524,6 +524,22 @@ inline fn SpiralMap.remove_entry(edit self, index: u32) -> V {
   take removed.value
 }
 
+// This isn't inline, since that would slow an editing slice's loop.
+fn SpiralMap.remove_at(edit self, index: u32) {
+  spec was = old self
+  claim @seed == was.seed
+  claim if was.is_valid() and index < was.size {
+    @is_valid() and @differs_only_at(was, was.entries.items()[index].key, none)
+  }
+
+  @remove_by_position(@position(@entries.at(index).key), index)
+}
+
+// Removes the entry at an index, whose key's position is already known.
+inline fn SpiralMap.remove_by_position(edit self, position: Position, index: u32) {
+  _ = @remove_entry(@remove_cell(@buckets.find_entry(position, index)))
+}
+
 // Entries to remove, from last to first.
 type Batch { indexes: [u32; batch_size] = [0; batch_size], size: Size = 0 }
 
@@ -549,7 +565,7 @@ fn SpiralMap.remove_batch(edit self, edit batch: Batch) {
     invariant if was.is_valid() { @is_valid() }
     invariant if is_ready { @has_removed(was, batch, n) }
 
-    _ = @remove_entry(@remove_cell(@buckets.find_entry(positions[n], batch.indexes[n])))
+    @remove_by_position(positions[n], batch.indexes[n])
   }
 
   batch.size = 0

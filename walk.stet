@@ -82,17 +82,6 @@ pub fn SpiralMap.edit_slice<K, V, E>(
   }
 }
 
-fn SpiralMap.remove_at(edit self, index: u32) {
-  spec was = old self
-  claim @seed == was.seed
-  claim if was.is_valid() and index < was.size {
-    @is_valid() and @differs_only_at(was, was.entries.items()[index].key, none)
-  }
-
-  position = @position(@entries.at(index).key)
-  _ = @remove_entry(@remove_cell(@buckets.find_entry(position, index)))
-}
-
 // Whether a slice may try for another entry, and counts the spans that it will pass. Those are held
 // to about the limit too, since most of them are empty once the map has shrunk.
 fn Walk.may_go_on(self, edit spans: Int, limit: Size) -> Bool {
