@@ -412,7 +412,7 @@ test "a slice passes about as many spans as its limit, even if they're all empty
   }
 
   // The route has 1,024 stretches.
-  expect walk.leg.route.passed == (spans_at_once + limit.round_up(spans_at_once)) << 22
+  expect walk.leg?.route.passed == (spans_at_once + limit.round_up(spans_at_once)) << 22
 }
 
 test "a walk keeps one leg for each seed, and a slice passes fewer spans if it has many" {
@@ -430,7 +430,7 @@ test "a walk keeps one leg for each seed, and a slice passes fewer spans if it h
   map.read_slice(edit walk, 200, (_, _) => {})
 
   // Each turn passed 16 of its route's 1,024 stretches. For the limit, those now count as 100.
-  expect walk.leg.route.passed == (3 * 16 + 2 * 16) << 22
+  expect walk.leg?.route.passed == (3 * 16 + 2 * 16) << 22
 }
 
 // Picks keys that crowd under one seed, as an attacker who knew it could, and changes to the other.

@@ -11,7 +11,9 @@ part of spiral
 
 // A place in a walk. It borrows nothing, and the map knows nothing of it.
 pub type Walk<K: MapKey> {
-  leg: Leg,
+  // There's none before the first slice, since a route only spreads the keys evenly if it suits the
+  // size that the map has then.
+  leg: Leg?,
   // A leg for each other seed that the walk has gone by, with the latest last.
   earlier: List<Leg>,
   // The keys that have been passed but not yet met. The last is next.
@@ -22,9 +24,9 @@ pub type Walk<K: MapKey> {
 // How far a walk has got through the positions that one seed gives.
 type Leg { seed: u64, route: Route }
 
-pub fn Walk.has_ended(self) -> Bool { @waiting.is_empty() and @leg.route.has_ended() }
-
-fn Walk.has_begun(self) -> Bool { @leg.route.passed > 0 or not @earlier.is_empty() }
+pub fn Walk.has_ended(self) -> Bool {
+  @waiting.is_empty() and @leg is some(leg) and leg.route.has_ended()
+}
 
 // Starts a walk. It meets each key that stays in the map exactly once, and no key twice, whatever
 // is done to the map between its slices. Until its first slice with a limit above 0, it's as good
@@ -32,10 +34,8 @@ fn Walk.has_begun(self) -> Bool { @leg.route.passed > 0 or not @earlier.is_empty
 pub fn SpiralMap.walk(self) -> Walk<K> {
   claim result.has_shown([]) and every key: K { result.is_due(key) }
 
-  Walk { leg: @new_leg(), earlier: [], waiting: [] }
+  Walk { leg: none, earlier: [], waiting: [] }
 }
-
-fn SpiralMap.new_leg(self) -> Leg { Leg { seed: @seed, route: Route.new(@size) } }
 
 // Calls `show` with a walk's next entries, at most `limit` of them. It may show fewer, or none,
 // before the walk has ended. If `show` fails, that entry counts as not yet met.
@@ -86,7 +86,7 @@ pub fn SpiralMap.edit_slice<K, V, E>(
 // to about the limit too, since most of them are empty once the map has shrunk.
 fn Walk.may_go_on(self, edit spans: Int, limit: Size) -> Bool {
   if not @waiting.is_empty() { return true }
-  if @leg.route.has_ended() or spans >= limit { return false }
+  if @has_ended() or spans >= limit { return false }
 
   // Hashing those spans' keys by an earlier seed takes about as long as passing one more.
   spans += spans_at_once + @earlier.size
@@ -110,38 +110,46 @@ fn SpiralMap.next_entry(self, edit walk: Walk<K>) -> u32? {
     identical(walk, was)
   }
 
-  if walk.waiting.is_empty() {
-    // A route only spreads the keys evenly if it suits the map's size, so it's chosen at the last
-    // moment.
-    if not walk.has_begun() { walk.leg = @new_leg() }
-    if walk.leg.seed != @seed { @change_legs(edit walk) }
-    walk.waiting = @pass_keys(edit walk.leg.route)
-    if not walk.earlier.is_empty() {
-      walk.waiting.retain(key => not was_passed(key, walk.earlier))
-    }
-  }
-
+  if walk.waiting.is_empty() { @refill(edit walk) }
   key: read K = try walk.waiting.last()
   @find_key(key, @home_of_key(key))
 }
 
-// Has a walk go by this map's seed, from where it had got to if it has gone by that seed before.
-fn SpiralMap.change_legs(self, edit walk: Walk<K>) {
-  proved require not walk.leg.route.has_ended() and walk.leg.seed != @seed
+// Passes the next few spans under this map's seed, and has their keys wait, unless the walk passed
+// them under another seed.
+fn SpiralMap.refill(self, edit walk: Walk<K>) {
+  proved require walk.waiting.is_empty() and not walk.has_ended()
 
   spec was = old walk
-  claim walk.leg.seed == @seed and not walk.leg.route.has_ended()
+  claim if @is_valid() { @has_queued_keys(was, walk) }
+  claim walk.has_gone_further(was, @seed)
+
+  if walk.leg?.seed != @seed { @change_legs(edit walk) }
+  edit leg = walk.leg else never
+  walk.waiting = @pass_keys(edit leg.route)
+  if not walk.earlier.is_empty() {
+    walk.waiting.retain(key => not was_passed(key, walk.earlier))
+  }
+}
+
+// Has a walk go by this map's seed, from where it had got to if it has gone by that seed before.
+fn SpiralMap.change_legs(self, edit walk: Walk<K>) {
+  proved require if walk.leg is some(leg) { not leg.route.has_ended() and leg.seed != @seed }
+
+  spec was = old walk
+  claim walk.leg is some(leg) and leg.seed == @seed and not leg.route.has_ended()
   claim identical(walk.waiting, was.waiting)
   claim every key: K { walk.has_passed(key) == was.has_passed(key) }
   claim every seed: u64 { walk.passed_under(seed) == was.passed_under(seed) }
 
-  leg = if walk.earlier.find_last_where(each => each.seed == @seed) is some(index) {
+  next = if walk.earlier.find_last_where(each => each.seed == @seed) is some(index) {
     walk.earlier.remove(index)
   } else {
-    @new_leg()
+    Leg { seed: @seed, route: Route.new(@size) }
   }
 
-  walk.earlier.push(replace(edit walk.leg, leg))
+  if walk.leg is some(left) { walk.earlier.push(left) }
+  walk.leg = next
 }
 
 // This tries the latest leg first, so that each leg hashes a key about once in all.
@@ -207,10 +215,14 @@ spec fn Walk.has_shown(self, met: [K]) -> Bool {
 
 // Whether a walk has passed a key's position, under any seed.
 spec fn Walk.has_passed(self, key: K) -> Bool {
-  has_passed_key(@leg.route, key, @leg.seed) or any_has_passed(@earlier, key)
+  (@leg is some(leg) and has_passed_key(leg.route, key, leg.seed)) or any_has_passed(@earlier, key)
 }
 
 // How many of a seed's positions a walk has passed.
 spec fn Walk.passed_under(self, seed: u64) -> Int {
-  if @leg.seed == seed { @leg.route.passed } else { passed_among(@earlier, seed) }
+  if @leg is some(leg) and leg.seed == seed {
+    leg.route.passed
+  } else {
+    passed_among(@earlier, seed)
+  }
 }
