@@ -41,16 +41,12 @@ pub fn SpiralMap.walk(self) -> Walk<K> {
 // before the walk has ended. If `show` fails, that entry counts as not yet met.
 pub fn SpiralMap.read_slice<K, V, E>(self, edit walk: Walk<K>, limit: Size, show: fn(K, V) fails E)
     fails E {
-  var spans = 0
-  for _ in 0..limit {
-    if not walk.may_go_on(edit spans, limit) { return }
-    if @next_entry(edit walk) is some(index) {
+  take_turns(edit walk, limit, (edit lent) => {
+    if @next_entry(edit lent) is some(index) {
       entry: read Entry<K, V> = @entries.at(index)
       show(entry.key, entry.value)
     }
-
-    _ = walk.waiting.pop()
-  }
+  })
 }
 
 // The same, but `keep` may edit the values, and an entry that it refuses is removed at once, as
@@ -61,12 +57,10 @@ pub fn SpiralMap.edit_slice<K, V, E>(
   limit: Size,
   keep: fn(K, edit V) -> Bool fails E,
 ) fails E {
-  var spans = 0
-  for _ in 0..limit {
+  take_turns(edit walk, limit, (edit lent) => {
     invariant if (old self).is_valid() { @is_valid() }
 
-    if not walk.may_go_on(edit spans, limit) { return }
-    if @next_entry(edit walk) is some(index) {
+    if @next_entry(edit lent) is some(index) {
       spec before = self
       edit entry = @entries.at(index)
       is_kept = keep(entry.key, edit entry.value) catch e {
@@ -77,40 +71,53 @@ pub fn SpiralMap.edit_slice<K, V, E>(
       proof if before.is_valid() { value_was_replaced(before, self, index) }
       if not is_kept { @remove_at(index) }
     }
+  })
+}
 
+// Runs a slice. Each turn lends the walk to `meet_next`, which has to call next_entry once.
+inline fn take_turns<K: MapKey, E>(
+  edit walk: Walk<K>,
+  limit: Size,
+  meet_next: fn(edit Walk<K>) fails E,
+) fails E {
+  // The spans are held to about the limit too, since most of them are empty once the map has
+  // shrunk.
+  var spans = 0
+  for _ in 0..limit {
+    if walk.has_ended() { return }
+    if walk.needs_refill() {
+      if spans >= limit { return }
+      spans += walk.refill_cost()
+    }
+
+    // The key only stops waiting after this has returned. So if it fails, that key comes again.
+    meet_next(edit walk)
     _ = walk.waiting.pop()
   }
 }
 
-// Whether a slice may try for another entry, and counts the spans that it will pass. Those are held
-// to about the limit too, since most of them are empty once the map has shrunk.
-fn Walk.may_go_on(self, edit spans: Int, limit: Size) -> Bool {
-  if not @waiting.is_empty() { return true }
-  if @has_ended() or spans >= limit { return false }
+fn Walk.needs_refill(self) -> Bool { @waiting.is_empty() and not @has_ended() }
 
-  // Hashing those spans' keys by an earlier seed takes about as long as passing one more.
-  spans += spans_at_once + @earlier.size
-  true
-}
+// Counts a refill's work in spans. Hashing its keys by an earlier seed takes about as long as
+// passing one more.
+fn Walk.refill_cost(self) -> Int { spans_at_once + @earlier.size }
 
 // Returns the index of the key that's next, which stays waiting. This does only a little work, so
 // it returns none if that key has been removed, or if the next few spans have no keys.
-fn SpiralMap.next_entry(self, edit walk: Walk<K>) -> u32? {
-  proved require not walk.has_ended()
-
+inline fn SpiralMap.next_entry(self, edit walk: Walk<K>) -> u32? {
   spec was = old walk
   claim if @is_valid() {
     if walk.waiting.last() is some(key) { @is_index_of(result, key) } else { result is none }
   }
 
   claim if @is_valid() { @has_queued_keys(was, walk) }
-  claim if was.waiting.is_empty() {
+  claim if was.waiting.is_empty() and not was.has_ended() {
     walk.has_gone_further(was, @seed)
   } else {
     identical(walk, was)
   }
 
-  if walk.waiting.is_empty() { @refill(edit walk) }
+  if walk.needs_refill() { @refill(edit walk) }
   key: read K = try walk.waiting.last()
   @find_key(key, @home_of_key(key))
 }
@@ -118,7 +125,7 @@ fn SpiralMap.next_entry(self, edit walk: Walk<K>) -> u32? {
 // Passes the next few spans under this map's seed, and has their keys wait, unless the walk passed
 // them under another seed.
 fn SpiralMap.refill(self, edit walk: Walk<K>) {
-  proved require walk.waiting.is_empty() and not walk.has_ended()
+  proved require walk.needs_refill()
 
   spec was = old walk
   claim if @is_valid() { @has_queued_keys(was, walk) }
