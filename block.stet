@@ -35,6 +35,9 @@ pub inline fn entry_mask(level: Level) -> u32 { u32.wrap((512 << level) - 1) }
 
 inline fn tag_of(position: Position) -> u8 { u8.wrap(position >> 1) }
 
+// What a cell keeps of a position, which is all but its unused bit.
+pub inline fn stored_position(position: Position) -> Position { position & ~1 }
+
 // The entry has to fit in the level's entry_mask.
 pub inline fn Cell.new(position: Position, level: Level, entry: u32) -> Cell {
   claim every bucket: Bucket {

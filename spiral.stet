@@ -11,7 +11,7 @@ pub module
 part walk, proofs/spiral, proofs/retain, proofs/laws, proofs/walk, proofs/walk_laws
 
 import ./address { Position }
-import ./block { Item, item_for }
+import ./block { Item, item_for, stored_position }
 import ./buckets { Buckets, Found, Spot }
 import ./hashing { position_of_key, position_of_view }
 import ./loads

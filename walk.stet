@@ -164,8 +164,7 @@ fn was_passed<K: MapKey>(key: K, legs: [Leg]) -> Bool {
   claim result == any_has_passed(legs, key)
 
   for leg in reverse legs {
-    // A cell leaves out its position's lowest bit.
-    if leg.route.is_past(position_of_key(key, leg.seed) & ~1) { return true }
+    if leg.route.is_past(stored_position(position_of_key(key, leg.seed))) { return true }
   }
 
   false
