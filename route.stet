@@ -36,28 +36,29 @@ pub spec fn Span.is_in_one_bucket(self, count: BucketCount) -> Bool {
 // The stretches go by the keys and not the buckets, since a bucket may have hundreds of keys.
 pub fn Route.new(key_count: Size) -> Route {
   require key_count <= position_count
-  claim every position: Position { not result.has_passed(position) }
+  claim every position: Position { not is_behind_route(position, result) }
 
   Route { stretch_bits: max(key_count - 1, 1).bit_width() - 1, passed: 0 }
 }
 
 pub fn Route.has_ended(self) -> Bool {
   claim if result {
-    every position: Position { @has_passed(position) }
+    every position: Position { is_behind_route(position, self) }
   }
 
   @passed == position_count
 }
 
-pub fn Route.is_past(self, position: Position) -> Bool {
-  claim result == @has_passed(position)
+pub fn Route.has_passed(self, position: Position) -> Bool {
+  claim result == is_behind_route(position, self)
 
   @reorder(position) < @passed
 }
 
-pub spec fn Route.has_passed(self, position: Position) -> Bool {
+// The claims' term for has_passed.
+pub spec fn is_behind_route(position: Position, route: Route) -> Bool {
   opaque
-  @reorder(position) < @passed
+  route.reorder(position) < route.passed
 }
 
 // Passes the next positions, up to the end of their stretch or of their bucket in a table of
@@ -68,7 +69,8 @@ pub fn Route.advance(edit self, count: BucketCount) -> Span? {
   claim if result is none { self == was } else { @passed > was.passed }
   claim if result is some(span) {
     span.is_in_one_bucket(count) and every position: Position {
-      Int(@has_passed(position)) == Int(was.has_passed(position)) + Int(span.has(position))
+      Int(is_behind_route(position, self))
+        == Int(is_behind_route(position, was)) + Int(span.has(position))
     }
   }
 

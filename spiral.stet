@@ -16,7 +16,7 @@ import ./buckets { Buckets, Found, Spot }
 import ./hashing { position_of_key, position_of_view }
 import ./loads
 import ./pages { Pages }
-import ./route { Route, Span }
+import ./route { Route, Span, is_behind_route }
 import ./short_text { ShortText, short_text_bytes, too_long }
 import ./turn { Home }
 

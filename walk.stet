@@ -135,7 +135,7 @@ fn SpiralMap.refill(self, edit walk: Walk<K>) {
   edit leg = walk.leg else never
   walk.waiting = @pass_keys(edit leg.route)
   if not walk.earlier.is_empty() {
-    walk.waiting.retain(key => not was_passed(key, walk.earlier))
+    walk.waiting.retain(key => not any_leg_has_passed(walk.earlier, key))
   }
 }
 
@@ -146,7 +146,7 @@ fn SpiralMap.change_legs(self, edit walk: Walk<K>) {
   spec was = old walk
   claim walk.leg is some(leg) and leg.seed == @seed and not leg.route.has_ended()
   claim identical(walk.waiting, was.waiting)
-  claim every key: K { walk.has_passed(key) == was.has_passed(key) }
+  claim every key: K { is_behind_walk(key, walk) == is_behind_walk(key, was) }
   claim every seed: u64 { walk.passed_under(seed) == was.passed_under(seed) }
 
   next = if walk.earlier.find_last_where(each => each.seed == @seed) is some(index) {
@@ -160,11 +160,11 @@ fn SpiralMap.change_legs(self, edit walk: Walk<K>) {
 }
 
 // This tries the latest leg first, so that each leg hashes a key about once in all.
-fn was_passed<K: MapKey>(key: K, legs: [Leg]) -> Bool {
-  claim result == any_has_passed(legs, key)
+fn any_leg_has_passed<K: MapKey>(legs: [Leg], key: K) -> Bool {
+  claim result == is_behind_any_leg(key, legs)
 
   for leg in reverse legs {
-    if leg.route.is_past(stored_position(position_of_key(key, leg.seed))) { return true }
+    if leg.route.has_passed(stored_position(position_of_key(key, leg.seed))) { return true }
   }
 
   false
@@ -175,7 +175,7 @@ const spans_at_once = 16
 // Passes a route's next few spans, and returns their keys. It asks for all the buckets before it
 // reads any, and then for all the entries, so that the waits for memory overlap.
 fn SpiralMap.pass_keys(self, edit route: Route) -> List<K> {
-  claim if @is_valid() { @has_passed_keys(old route, route, result) }
+  claim if @is_valid() { @lists_keys_between(old route, route, result) }
   claim (old route).has_ended() or route.passed > (old route).passed
 
   var scout = copy route
@@ -186,7 +186,7 @@ fn SpiralMap.pass_keys(self, edit route: Route) -> List<K> {
   var indexes = List<u32>()
   for _ in 0..spans_at_once {
     // Each entry that has been passed is listed once.
-    invariant if @is_valid() { @has_passed_entries(old route, route, indexes) }
+    invariant if @is_valid() { @lists_entries_between(old route, route, indexes) }
 
     spec (before, listed) = (route, indexes)
     span = route.advance(@buckets.count()) else break
@@ -210,18 +210,21 @@ fn SpiralMap.pass_keys(self, edit route: Route) -> List<K> {
 // proofs/walk_laws.stet, since a function's claims can't name the calls of its closure.
 
 // Whether a walk would still meet a key, if the key stayed in the map.
-spec fn Walk.is_due(self, key: K) -> Bool { @waiting.count_of(key) > 0 or not @has_passed(key) }
+spec fn Walk.is_due(self, key: K) -> Bool {
+  @waiting.count_of(key) > 0 or not is_behind_walk(key, self)
+}
 
 // Whether a walk can have met these keys. None is there twice, and none is due again.
 spec fn Walk.has_shown(self, met: [K]) -> Bool {
   every key: K {
-    met.count_of(key) + @waiting.count_of(key) <= Int(@has_passed(key))
+    met.count_of(key) + @waiting.count_of(key) <= Int(is_behind_walk(key, self))
   }
 }
 
 // Whether a walk has passed a key's position, under any seed.
-spec fn Walk.has_passed(self, key: K) -> Bool {
-  (@leg is some(leg) and has_passed_key(leg.route, key, leg.seed)) or any_has_passed(@earlier, key)
+spec fn is_behind_walk<K: MapKey>(key: K, walk: Walk<K>) -> Bool {
+  (walk.leg is some(leg) and is_behind_route(cell_position(key, leg.seed), leg.route))
+    or is_behind_any_leg(key, walk.earlier)
 }
 
 // How many of a seed's positions a walk has passed.

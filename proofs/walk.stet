@@ -2,12 +2,11 @@
 
 part of spiral
 
-spec fn has_passed_key<K: MapKey>(route: Route, key: K, seed: u64) -> Bool {
-  route.has_passed(item_of(key, seed, 0).position)
-}
+// The position that a key's cell has under a seed.
+spec fn cell_position<K: MapKey>(key: K, seed: u64) -> Position { item_of(key, seed, 0).position }
 
-spec fn any_has_passed<K: MapKey>(legs: [Leg], key: K) -> Bool {
-  any leg in legs { has_passed_key(leg.route, key, leg.seed) }
+spec fn is_behind_any_leg<K: MapKey>(key: K, legs: [Leg]) -> Bool {
+  any leg in legs { is_behind_route(cell_position(key, leg.seed), leg.route) }
 }
 
 spec fn passed_among(legs: [Leg], seed: u64) -> Int {
@@ -28,8 +27,8 @@ spec fn Walk.keeps_other_legs(self, before: Walk<K>, seed: u64) -> Bool {
 // Whether each of the map's keys that a walk has passed for the first time is now waiting, once.
 spec fn SpiralMap.has_queued_keys(self, before: Walk<K>, walk: Walk<K>) -> Bool {
   every key: K {
-    is_new = walk.has_passed(key) and not before.has_passed(key)
-    (walk.has_passed(key) or not before.has_passed(key))
+    is_new = is_behind_walk(key, walk) and not is_behind_walk(key, before)
+    (is_behind_walk(key, walk) or not is_behind_walk(key, before))
       and walk.waiting.count_of(key)
         == before.waiting.count_of(key) + Int(is_new and not @lacks(key))
   }
@@ -37,16 +36,17 @@ spec fn SpiralMap.has_queued_keys(self, before: Walk<K>, walk: Walk<K>) -> Bool 
 
 spec fn is_further(route: Route, before: Route) -> Bool {
   every position: Position {
-    if before.has_passed(position) { route.has_passed(position) }
+    if is_behind_route(position, before) { is_behind_route(position, route) }
   }
 }
 
 spec fn SpiralMap.is_between(self, key: K, before: Route, route: Route) -> Bool {
-  has_passed_key(route, key, @seed) and not has_passed_key(before, key, @seed)
+  is_behind_route(cell_position(key, @seed), route)
+    and not is_behind_route(cell_position(key, @seed), before)
 }
 
 // Whether `indexes` has each entry that's between two points of a route, once, and no other.
-spec fn SpiralMap.has_passed_entries(self, before: Route, route: Route, indexes: [u32]) -> Bool {
+spec fn SpiralMap.lists_entries_between(self, before: Route, route: Route, indexes: [u32]) -> Bool {
   is_further(route, before) and every index: u32 {
     indexes.count_of(index)
       == Int(index < @entries.size and @is_between(@key_list()[index], before, route))
@@ -54,7 +54,7 @@ spec fn SpiralMap.has_passed_entries(self, before: Route, route: Route, indexes:
 }
 
 // Whether `keys` has each of the map's keys that's between two points of a route, once.
-spec fn SpiralMap.has_passed_keys(self, before: Route, route: Route, keys: [K]) -> Bool {
+spec fn SpiralMap.lists_keys_between(self, before: Route, route: Route, keys: [K]) -> Bool {
   is_further(route, before) and every key: K {
     keys.count_of(key) == Int(not @lacks(key) and @is_between(key, before, route))
   }
@@ -69,9 +69,10 @@ proof fn span_was_listed<K: MapKey, V: Owned>(
   listed: [u32],
   indexes: [u32],
 ) {
-  require map.is_valid(), map.has_passed_entries(first, before, listed)
+  require map.is_valid(), map.lists_entries_between(first, before, listed)
   require every position: Position {
-    Int(route.has_passed(position)) == Int(before.has_passed(position)) + Int(span.has(position))
+    Int(is_behind_route(position, route))
+      == Int(is_behind_route(position, before)) + Int(span.has(position))
   }
 
   require every item: Item {
@@ -82,7 +83,7 @@ proof fn span_was_listed<K: MapKey, V: Owned>(
     }
   }
 
-  claim map.has_passed_entries(first, route, indexes)
+  claim map.lists_entries_between(first, route, indexes)
 
   keys = map.key_list()
   prove every index: u32 {
@@ -107,12 +108,14 @@ proof fn keys_were_copied<K: MapKey, V: Owned>(
   indexes: [u32],
   keys: [K],
 ) {
-  require map.is_valid(), map.has_passed_entries(before, route, indexes), keys.size == indexes.size
+  require map.is_valid(),
+    map.lists_entries_between(before, route, indexes),
+    keys.size == indexes.size
   require every n in 0..keys.size {
     indexes[n] < map.entries.size and identical(keys[n], map.entries.items()[indexes[n]].key)
   }
 
-  claim map.has_passed_keys(before, route, keys)
+  claim map.lists_keys_between(before, route, keys)
 
   prove every key: K {
     keys.count_of(key) == Int(not map.lacks(key) and map.is_between(key, before, route))
