@@ -4,7 +4,7 @@ import siphash
 import ./hashing { MapKey, is_lawful }
 import ./short_text
 
-pub data Name { first: Text, age: u8? }
+pub data Person { first: Text, age: u8? }
 
 pub proof fn integers_are_lawful() {
   claim is_lawful<Int>() and is_lawful<u8>() and is_lawful<u32>() and is_lawful<u64>()
@@ -27,16 +27,16 @@ pub proof fn texts_are_lawful() {
 pub proof fn lists_and_records_are_lawful() {
   claim is_lawful<List<u8>>()
   claim is_lawful<(Int, Text)>()
-  claim is_lawful<Name>()
+  claim is_lawful<Person>()
 }
 
 // This is README.md's Name.
-pub data KeyedName { text: Text }
+pub data Name { text: Text }
 
-pub KeyedName is MapKey {
+pub Name is MapKey {
   View = Str
   fn matches(self, view: Str) -> Bool { @text == view }
-  fn from_view(view: Str) -> KeyedName { KeyedName { text: view } }
+  fn from_view(view: Str) -> Name { Name { text: view } }
   fn as_view(self) -> Str { @text }
 
   fn hash_view(view: Str, state: u64) -> u64 {
@@ -46,4 +46,4 @@ pub KeyedName is MapKey {
   }
 }
 
-pub proof fn keyed_names_are_lawful() { claim is_lawful<KeyedName>() }
+pub proof fn keyed_names_are_lawful() { claim is_lawful<Name>() }

@@ -518,6 +518,9 @@ inline fn SpiralMap.remove_entry(edit self, index: u32) -> V {
 
   proof if is_ready {
     step_keeps_the_cells(unstepped, @buckets, @key_list(), @seed)
+
+    // The prover can do without this, but it's why one step is enough.
+    loads.one_step_settles_a_removal(@loads, was.size, unstepped.count())
     entry_was_swapped_out(was, self, index)
   }
 
