@@ -1,5 +1,6 @@
 import sim
 import ./tests/own_parts { Part, Recipe, ViewedPart }
+import ./tests/support/maps { is_level }
 
 test "it's an ordinary map" {
   var ages = SpiralMap<Text, Int>.new()
@@ -444,8 +445,7 @@ fn expect_spread_by<K: MapKey>(first_seed: u64, seed: u64, key_for: fn(Int) -> K
 
   expect map.probes().hit > 2.0
   map.reseed(seed)
-  probes = map.probes()
-  expect probes.hit <= 1.05 and probes.miss <= 1.05
+  expect is_level(map.probes())
 }
 
 test "any new seed spreads keys whose own hashes differ" (recipe: Recipe, a: u64, b: u64, bit: u8) {

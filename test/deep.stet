@@ -1,14 +1,9 @@
 // Takes a map past 2^23 buckets and back. From there on a cell has no middle bits, and a block
 // splits by its tags. This needs about 800 MB.
 import spiral { Hash, Loads, SpiralMap }
+import /tests/support/checks { check }
 
 const first_deep_count = 1 << 23
-
-data Broken { rule: Text }
-
-fn check(holds: Bool, rule: Str) {
-  if not holds { fail Broken { rule } }
-}
 
 // Of each 1,024 keys, 16 share a hash, so that the steps move overflow blocks too.
 data Id { number: u32 }

@@ -1,18 +1,13 @@
 // Runs maps at sizes that the ordinary tests don't reach, where they span thousands of pages.
 import spiral { Hash, MapKey, SpiralMap }
-
-data Broken { rule: Text }
-
-fn check(holds: Bool, rule: Str) {
-  if not holds { fail Broken { rule } }
-}
+import /tests/support/checks { check, check_level }
 
 // `hit` and `miss` are what random hashes would give.
-fn check_probes(map: SpiralMap<Int, Int>, hit: F64, miss: F64, margin: F64) {
+fn check_probes_near(map: SpiralMap<Int, Int>, hit: F64, miss: F64, margin: F64) {
   probes = map.probes()
   check(
     (probes.hit - hit).abs() < margin and (probes.miss - miss).abs() < margin,
-    "probes are level",
+    "probes are as random hashes would give",
   )
 }
 
@@ -23,7 +18,7 @@ fn grow_and_shrink(count: Int) {
     map.put(key, -key)
     check(map.steps.grown <= before.grown + 1, "an insert takes at most one step")
     check(map.steps.keys_moved <= before.keys_moved + 28, "a step moves few keys")
-    if map.size % 250_000 == 0 { check_probes(map, 1.001, 1.003, 0.001) }
+    if map.size % 250_000 == 0 { check_probes_near(map, 1.001, 1.003, 0.001) }
   }
 
   check(map.memory().bytes(16) < 34 * count, "a key takes under 34 bytes")
@@ -45,7 +40,7 @@ fn try_strides() {
   for shift in 0..=44 {
     var map = SpiralMap<Int, Int>.new(spiral.Loads { grow_above: 7 })
     for n in 0..100_000 { map.put(n << shift, n) }
-    check_probes(map, 1.026, 1.094, 0.01)
+    check_probes_near(map, 1.026, 1.094, 0.01)
   }
 }
 
@@ -60,8 +55,7 @@ fn try_plain_hash(hash_of: fn(u64) -> u64) {
   var map = SpiralMap<Id, Int>.new()
   for count in [10_000, 100_000, 1_000_000] {
     for id in map.size..count { map.put(Id { number: hash_of(u64(id)) }, id) }
-    probes = map.probes()
-    check(probes.hit <= 1.05 and probes.miss <= 1.05, "a plain hash is spread")
+    check_level(map)
     for id in 0..count {
       check(map.get(Id { number: hash_of(u64(id)) }) == id, "keys with a plain hash are found")
     }
@@ -83,8 +77,7 @@ fn try_larger_key<K: MapKey>(key_for: fn(Int) -> K) {
   var map = SpiralMap<K, Int>.new()
   for count in [10_000, 100_000, 1_000_000] {
     for n in map.size..count { map.put(key_for(n), n) }
-    probes = map.probes()
-    check(probes.hit <= 1.05 and probes.miss <= 1.05, "a hash is spread as part of a larger key")
+    check_level(map)
     for n in 0..count {
       check(map.get(key_for(n).as_view()) == n, "larger keys are found")
     }

@@ -1,27 +1,12 @@
 // Gives large maps new seeds, with and without a walk under way.
 import spiral { SpiralMap }
+import /tests/support/checks { check, check_level }
+import /tests/support/maps { int_map }
 
 const count = 1_000_000
 
-data Broken { rule: Text }
-
-fn check(holds: Bool, rule: Str) {
-  if not holds { fail Broken { rule } }
-}
-
-fn map_with(seed: u64) -> SpiralMap<Int, Int> {
-  var map = SpiralMap<Int, Int>.new(seed: seed)
-  for key in 0..count { map.put(key, key) }
-  map
-}
-
-fn check_probes(map: SpiralMap<Int, Int>) {
-  probes = map.probes()
-  check(probes.hit <= 1.05 and probes.miss <= 1.05, "probes are level with {map.size} keys")
-}
-
 fn keep_and_change_the_seed() {
-  var map = map_with(0)
+  var map = int_map(count)
   before = (map.keys(), map.probes(), map.steps, map.memory())
   start = Clock.monotonic()
   for _ in 0..10_000 { map.reseed(0) }
@@ -30,15 +15,15 @@ fn keep_and_change_the_seed() {
 
   map.reseed(12_345)
   for key in 0..count { check(map.get(key) == key, "every key is found") }
-  check_probes(map)
-  twin = map_with(12_345)
+  check_level(map)
+  twin = int_map(count, seed: 12_345)
   check(map.probes() == twin.probes(), "the keys are placed by the new seed")
   check(map.memory().bucket_bytes <= twin.memory().bucket_bytes, "it takes no more memory")
 }
 
 // The first map's seed goes from 0 to 2^32, and then to 2^33.
 fn fill_a_second_map(second_seed: u64) {
-  var map = map_with(0), second = SpiralMap<Int, Int>.new(seed: second_seed), walk = map.walk()
+  var map = int_map(count), second = SpiralMap<Int, Int>.new(seed: second_seed), walk = map.walk()
   var slices = 0
   while not walk.has_ended() {
     map.read_slice(edit walk, 1000, (key, value) => {
@@ -48,7 +33,7 @@ fn fill_a_second_map(second_seed: u64) {
     slices += 1
     if slices == 100 { map.reseed(1 << 32) }
     if slices == 500 { map.reseed(1 << 33) }
-    if slices % 50 == 0 { check_probes(second) }
+    if slices % 50 == 0 { check_level(second) }
   }
 
   check(second == map, "each key is met")

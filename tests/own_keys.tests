@@ -2,6 +2,8 @@
 import sim
 import siphash
 import spiral { Hash, MapKey, SpiralMap }
+import ./support/expects { expect_level }
+import ./support/maps { is_level, map_of }
 
 // This is README.md's.
 data Name { text: Text }
@@ -66,9 +68,7 @@ test "names whose hash is always 7 share a bucket, and are still found" {
 data Login { name: Seven }
 
 fn share_a_bucket<K: MapKey>(key_for: fn(Seven) -> K) -> Bool {
-  var map = SpiralMap<K, Int>.new()
-  for n in 0..110 { map.put(key_for(Seven { text: "{n}" }), n) }
-  map.probes().worst == 10
+  map_of(110, n => key_for(Seven { text: "{n}" })).probes().worst == 10
 }
 
 test "a name keeps its hash when it's part of a larger key" {
@@ -123,14 +123,6 @@ fn Pattern.key(self, id: Int) -> Id {
   Id { number: u64(number) }
 }
 
-fn expect_level(count: Int, key_for: fn(Int) -> Id) {
-  var map = SpiralMap<Id, Int>.new()
-  for n in 0..count { map.put(key_for(n), n) }
-  probes = map.probes()
-  expect probes.hit <= 1.05 and probes.miss <= 1.05
-  for n in 0..count { expect map.get(key_for(n)) == n }
-}
-
 // test/scale.stet takes these to a million keys.
 test "a plain hash takes about one probe" {
   pattern = each(Pattern.all)
@@ -157,16 +149,10 @@ Serial is Hash {
   fn hash(self, _state: u64) -> u64 { u64(self) }
 }
 
-fn takes_about_one_probe<K: MapKey>(key_for: fn(Serial) -> K) -> Bool {
-  var map = SpiralMap<K, Int>.new()
-  for n in 0..4096 { map.put(key_for(n), n) }
-  map.probes().hit <= 1.05
-}
-
 test "a plain hash is spread on a refined Int too, and as part of a larger key" {
-  expect takes_about_one_probe<Serial>(serial => serial)
-  expect takes_about_one_probe<(Int, Serial)>(serial => (1, serial))
-  expect takes_about_one_probe<List<Serial>>(serial => [serial])
+  expect_level<Serial>(4096, serial => serial)
+  expect_level<(Int, Serial)>(4096, serial => (1, serial))
+  expect_level<List<Serial>>(4096, serial => [serial])
 }
 
 test "a plain hash still takes about one probe after retain" {
@@ -174,5 +160,5 @@ test "a plain hash still takes about one probe after retain" {
   for id in 0..100_000 { map.put(Id { number: u64(id) }, id) }
   map.retain((key, edit _) => key.number % 10 == 0)
   for id in 0..100_000 by 10 { expect map.get(Id { number: u64(id) }) == id }
-  expect map.size == 10_000 and not map.has(Id { number: 7 }) and map.probes().hit <= 1.05
+  expect map.size == 10_000 and not map.has(Id { number: 7 }) and is_level(map.probes())
 }

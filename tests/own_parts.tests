@@ -1,5 +1,7 @@
 // Keys that have a part with a hash of the caller's own, written as a caller would write them.
-import spiral { Hash, MapKey, SpiralMap }
+import spiral { Hash, MapKey }
+import ./support/expects { expect_level }
+import ./support/maps { map_of }
 
 type Style = plain | xor | times_31 | always_7
 
@@ -18,21 +20,8 @@ Id is Hash {
 
 fn id(number: Int, style: Style = :plain) -> Id { Id { number: u64(number), style } }
 
-fn map_of<K: MapKey>(count: Size, key_for: fn(Int) -> K) -> SpiralMap<K, Int> {
-  var map = SpiralMap<K, Int>.new()
-  for n in 0..count { map.put(key_for(n), n) }
-  for n in 0..count { expect map.get(key_for(n).as_view()) == n }
-  map
-}
-
-fn expect_level<K: MapKey>(count: Size, key_for: fn(Int) -> K) {
-  probes = map_of(count, key_for).probes()
-  expect probes.hit <= 1.05 and probes.miss <= 1.05
-}
-
 fn expect_keys_moved<K: MapKey>(keys_moved: Size, key_for: fn(Int) -> K) {
-  var map = SpiralMap<K, Int>.new(seed: 12_345)
-  for n in 0..10_000 { map.put(key_for(n), n) }
+  map = map_of(10_000, key_for, seed: 12_345)
   expect map.bucket_count() == 2500 and map.steps.keys_moved == keys_moved
 }
 
@@ -86,7 +75,9 @@ test "lookups are level with Ids in a variant" {
 }
 
 test "a part whose hash is always 7 crowds only the keys that differ in nothing else" {
-  expect map_of(1000, n => (1, id(n, :always_7))).probes().worst == 91
+  crowded = map_of(1000, n => (1, id(n, :always_7)))
+  for n in 0..1000 { expect crowded.get((1, id(n, :always_7))) == n }
+  expect crowded.probes().worst == 91
   expect_level(1000, n => (n, id(0, :always_7)))
 }
 
@@ -122,10 +113,7 @@ data Fields<A, B> { first: A, second: B }
 
 // Makes a key of every pair of numbers below 32.
 fn expect_level_grid<K: MapKey>(seed: u64, key_for: fn(Int, Int) -> K) {
-  var map = SpiralMap<K, ()>.new(seed: seed)
-  for n in 0..1024 { map.put(key_for(n / 32, n % 32), ()) }
-  probes = map.probes()
-  expect map.size == 1024 and probes.hit <= 1.05 and probes.miss <= 1.05
+  expect_level(1024, n => key_for(n / 32, n % 32), seed)
 }
 
 fn expect_level_in_any_order<P: MapKey>(seed: u64, part: fn(Int) -> P) {

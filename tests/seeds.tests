@@ -1,17 +1,11 @@
 // Gives maps new seeds, written as a caller would write it.
 import sim
-import spiral { Hash, Loads, MapKey, SpiralMap }
-
-// Has the keys below `count`, each with itself as its value.
-fn map_of(count: Size, seed: u64 = 0) -> SpiralMap<Int, Int> {
-  var map = SpiralMap<Int, Int>.new(seed: seed)
-  for key in 0..count { map.put(key, key) }
-  map
-}
+import spiral { Hash, Loads, SpiralMap }
+import ./support/maps { int_map, is_level, map_of }
 
 test "a new seed places the keys as if the map had always had it, and changes nothing else" {
-  var map = map_of(10_000)
-  (steps, twin) = (map.steps, map_of(10_000, 12_345))
+  var map = int_map(10_000)
+  (steps, twin) = (map.steps, int_map(10_000, seed: 12_345))
   expect map.probes() != twin.probes()
   map.reseed(12_345)
   for key in 0..10_000 { expect map.get(key) == key }
@@ -52,7 +46,7 @@ test "a new seed spreads crowded keys, and the old one crowds them again" {
 }
 
 test "a map that has shrunk keeps its buckets and its order" {
-  var map = map_of(10_000)
+  var map = int_map(10_000)
   for key in 0..9000 { map.remove(key) }
   (keys, steps) = (map.keys(), map.steps)
   expect map.bucket_count() == 500
@@ -91,7 +85,7 @@ test "an emptied map keeps its latest seed, and a copy keeps its own" {
 }
 
 test "the seed that a map already has does nothing" {
-  var map = map_of(1000, 5)
+  var map = int_map(1000, seed: 5)
   before = (map.keys(), map.probes(), map.steps, map.memory())
   expect sim.bytes_allocated(() => map.reseed(5)) == 0
   expect (map.keys(), map.probes(), map.steps, map.memory()) == before
@@ -117,12 +111,6 @@ Id is Hash {
   }
 }
 
-fn map_with<K: MapKey>(keys: [K], seed: u64) -> SpiralMap<K, Int> {
-  var map = SpiralMap<K, Int>.new(seed: seed)
-  for n, key in keys { map.put(key, n) }
-  map
-}
-
 test "a new seed spreads crowded Ids, whether or not their hash uses its state" {
   is_xor = each(false, true)
 
@@ -133,12 +121,12 @@ test "a new seed spreads crowded Ids, whether or not their hash uses its state" 
     number += 1
   }
 
-  var map = map_with(ids, 0)
+  var map = map_of(ids.size, n => ids[n])
   expect map.probes().hit >= 20.0
   for seed in [u64(1), 12_345, 1 << 63] {
     map.reseed(seed)
     probes = map.probes()
-    expect probes.hit <= 1.05 and probes.miss <= 1.05 and probes == map_with(ids, seed).probes()
+    expect is_level(probes) and probes == map_of(ids.size, n => ids[n], seed: seed).probes()
     for n, id in ids { expect map.get(id) == n }
   }
 }

@@ -1,15 +1,9 @@
 // Walks through maps in slices, written as a caller would write them.
 import sim
 import spiral { Hash, Loads, SpiralMap, Walk }
+import ./support/maps { int_map, is_level, map_of }
 
 fn numbers(count: Size) -> List<Int> { List.filled_by(count, n => n) }
-
-// Has the keys below `count`, each with itself as its value.
-fn map_of(count: Size, loads: Loads = Loads {}) -> SpiralMap<Int, Int> {
-  var map = SpiralMap<Int, Int>.new(loads)
-  for key in 0..count { map.put(key, key) }
-  map
-}
 
 // Takes a reading slice, and returns the keys that it showed.
 fn read_keys<K: spiral.MapKey>(map: SpiralMap<K, Int>, edit walk: Walk<K>, limit: Size) -> List<K> {
@@ -38,7 +32,7 @@ fn read_to_end<K: spiral.MapKey>(
 
 test "a reading walk meets each key once, changes nothing, and stays ended" {
   (limit, most_slices) = each((100, 300), (1, 30_000))
-  var map = map_of(10_000), walk = map.walk(), met = List<Int>(), total = 0
+  var map = int_map(10_000), walk = map.walk(), met = List<Int>(), total = 0
   before = (map.keys(), map.steps, map.memory())
   for _ in 0..most_slices {
     map.read_slice(edit walk, limit, (key, value) => {
@@ -54,7 +48,7 @@ test "a reading walk meets each key once, changes nothing, and stays ended" {
 }
 
 test "the order doesn't depend on the limits, and a limit of 0 does nothing" {
-  map = map_of(10_000)
+  map = int_map(10_000)
   var whole = map.walk(), walk = map.walk(), met = List<Int>()
   for slice in 0..3000 {
     had_ended = walk.has_ended()
@@ -66,7 +60,7 @@ test "the order doesn't depend on the limits, and a limit of 0 does nothing" {
 }
 
 test "a copy of a walk goes on by itself from the same place" {
-  map = map_of(1000)
+  map = int_map(1000)
   var walk = map.walk()
   first = read_keys(map, edit walk, 10)
   var copied = copy walk
@@ -76,7 +70,7 @@ test "a copy of a walk goes on by itself from the same place" {
 }
 
 test "a walk of an empty map ends at its first real slice, and stays ended" {
-  var map = map_of(0), walk = map.walk()
+  var map = int_map(0), walk = map.walk()
   expect not walk.has_ended()
   expect read_keys(map, edit walk, 0).is_empty() and not walk.has_ended()
   expect read_keys(map, edit walk, 1).is_empty() and walk.has_ended()
@@ -88,14 +82,14 @@ test "a walk of an empty map ends at its first real slice, and stays ended" {
 test "a walk meets each key of a map of any small size" {
   loads = each(Loads {}, Loads { grow_above: 2, shrink_at: 1 }, Loads { grow_above: 255 })
   for size in 0..150 {
-    map = map_of(size, loads)
+    map = int_map(size, loads)
     var walk = map.walk()
     expect read_to_end(map, edit walk, 1, 2 * size + 1).sorted() == numbers(size)
   }
 }
 
 test "a walk meets the keys that stay while the map grows and shrinks" {
-  var map = map_of(10_000), walk = map.walk(), met = List<Int>()
+  var map = int_map(10_000), walk = map.walk(), met = List<Int>()
   for slice in 0..100 {
     met.append(read_keys(map, edit walk, 10))
     for key in 10_000 + 500 * slice..10_000 + 500 * (slice + 1) { map.put(key, key) }
@@ -114,7 +108,7 @@ test "a walk meets the keys that stay while the map grows and shrinks" {
 }
 
 test "a key that's removed and put back isn't met again" {
-  var map = map_of(1000), walk = map.walk(), met = List<Int>()
+  var map = int_map(1000), walk = map.walk(), met = List<Int>()
   for _ in 0..300 {
     for key in read_keys(map, edit walk, 10) {
       met.push(key)
@@ -127,7 +121,7 @@ test "a key that's removed and put back isn't met again" {
 }
 
 test "a walk shows nothing more once the map is emptied" {
-  var map = map_of(10_000), walk = map.walk()
+  var map = int_map(10_000), walk = map.walk()
   expect not read_keys(map, edit walk, 100).is_empty()
   map.clear()
   expect read_to_end(map, edit walk, 100, 300).is_empty()
@@ -135,7 +129,7 @@ test "a walk shows nothing more once the map is emptied" {
 
 test "a walk asks for little memory at any size" {
   (first_size, size) = each((1000, 1000), (50_000, 50_000), (0, 50_000))
-  var map = map_of(first_size), walk = map.walk(), met = 0
+  var map = int_map(first_size), walk = map.walk(), met = 0
   expect sim.bytes_allocated(() => { walk = map.walk() }) == 0
   for key in first_size..size { map.put(key, key) }
   while not walk.has_ended() {
@@ -146,7 +140,7 @@ test "a walk asks for little memory at any size" {
 }
 
 test "a walk asks for little memory even if the map grows manyfold after its first slice" {
-  var map = map_of(100), walk = map.walk(), met = read_keys(map, edit walk, 1).size
+  var map = int_map(100), walk = map.walk(), met = read_keys(map, edit walk, 1).size
   for key in 100..50_000 { map.put(key, key) }
   while not walk.has_ended() {
     expect sim.bytes_allocated(() => map.read_slice(edit walk, 1, (_, _) => { met += 1 })) < 4000
@@ -158,7 +152,7 @@ test "a walk asks for little memory even if the map grows manyfold after its fir
 test "a walk meets each key once, wherever in it the map gets a new seed" {
   limit = each(1, 7)
   for slices in 0..=100 / limit + 1 {
-    var map = map_of(100), walk = map.walk(), met = List<Int>()
+    var map = int_map(100), walk = map.walk(), met = List<Int>()
     for _ in 0..slices { met.append(read_keys(map, edit walk, limit)) }
     had_ended = walk.has_ended()
     map.reseed(12_345)
@@ -169,7 +163,7 @@ test "a walk meets each key once, wherever in it the map gets a new seed" {
 }
 
 test "a key that's put back after a new seed isn't met again" {
-  var map = map_of(1000), walk = map.walk(), met = List<Int>()
+  var map = int_map(1000), walk = map.walk(), met = List<Int>()
   for seed in 1..=50 {
     met.append(read_keys(map, edit walk, 10))
     map.clear()
@@ -183,7 +177,7 @@ test "a key that's put back after a new seed isn't met again" {
 
 test "a walk ends though the map changes between a few seeds after every slice" {
   seeds = each(2, 3)
-  var map = map_of(1000), walk = map.walk(), met = List<Int>()
+  var map = int_map(1000), walk = map.walk(), met = List<Int>()
   for slice in 1..=seeds * 100 {
     met.append(read_keys(map, edit walk, 10))
     map.reseed(u64(slice % seeds) << 32)
@@ -195,7 +189,7 @@ test "a walk ends though the map changes between a few seeds after every slice" 
 data Refused {}
 
 test "an entry that a reading slice fails on is shown again, with its latest value" {
-  var map = map_of(100), walk = map.walk(), refused = List<Int>(), met = List<Int>()
+  var map = int_map(100), walk = map.walk(), refused = List<Int>(), met = List<Int>()
   for _ in 0..300 {
     map.read_slice(edit walk, 7, (key, value) => {
       if value >= 0 {
@@ -219,11 +213,7 @@ Seven is Hash {
   fn hash(self, _state: u64) -> u64 { 7 }
 }
 
-fn sevens(count: Size) -> SpiralMap<Seven, Int> {
-  var map = SpiralMap<Seven, Int>.new()
-  for n in 0..count { map.put(Seven { name: "user{n}" }, n) }
-  map
-}
+fn sevens(count: Size) -> SpiralMap<Seven, Int> { map_of(count, n => Seven { name: "user{n}" }) }
 
 test "keys with equal hashes are each met once, within the limit" {
   map = sevens(1000)
@@ -263,7 +253,7 @@ fn edit_keys<K: spiral.MapKey>(
 }
 
 test "an editing slice's removals are ordinary ones, in the order met" {
-  var map = map_of(10_000), twin = map_of(10_000), walk = map.walk()
+  var map = int_map(10_000), twin = int_map(10_000), walk = map.walk()
   for _ in 0..30_000 / 7 {
     expect edit_keys(edit map, edit walk, 0, _ => false).is_empty()
     for key in edit_keys(edit map, edit walk, 7, key => key % 10 == 0) {
@@ -280,7 +270,7 @@ test "an editing slice's removals are ordinary ones, in the order met" {
 }
 
 test "an editing walk goes on after each failure" {
-  var map = map_of(1000), walk = map.walk(), refused = Set<Int>(), failures = 0
+  var map = int_map(1000), walk = map.walk(), refused = Set<Int>(), failures = 0
   for _ in 0..100 {
     map.edit_slice(edit walk, 50, (key, edit value) => {
       if key % 100 == 0 and not refused.has(key) {
@@ -300,7 +290,7 @@ test "an editing walk goes on after each failure" {
 }
 
 test "a failure keeps the removals before it, and the entry with its edit" {
-  var map = map_of(100), walk = map.walk(), shown = List<Int>()
+  var map = int_map(100), walk = map.walk(), shown = List<Int>()
   expect map.edit_slice(edit walk, 50, (key, edit value) => {
     shown.push(key)
     value = -1
@@ -313,7 +303,7 @@ test "a failure keeps the removals before it, and the entry with its edit" {
 }
 
 test "an entry that a slice failed on is shown next, even after a new seed" {
-  var map = map_of(100), walk = map.walk(), refused = -1
+  var map = int_map(100), walk = map.walk(), refused = -1
   expect map.read_slice(edit walk, 50, (key, _) => {
     refused = key
     fail Refused {}
@@ -325,7 +315,7 @@ test "an entry that a slice failed on is shown next, even after a new seed" {
 }
 
 test "an editing walk changes each value once, across new seeds" {
-  var map = map_of(10_000), walk = map.walk()
+  var map = int_map(10_000), walk = map.walk()
   for slice in 0..400 {
     _ = edit_keys(edit map, edit walk, 100, key => key % 10 == 0)
     if slice is 20 | 50 | 51 { map.reseed(u64(slice) << 32) }
@@ -363,7 +353,7 @@ test "an editing walk can remove every one of the keys with equal hashes" {
 }
 
 test "two walks can take turns" {
-  var map = map_of(10_000), reader = map.walk(), editor = map.walk()
+  var map = int_map(10_000), reader = map.walk(), editor = map.walk()
   var read = List<Int>(), edited = List<Int>()
   for _ in 0..300 {
     read.append(read_keys(map, edit reader, 100))
@@ -383,7 +373,7 @@ test "two walks can take turns" {
 
 test "a walk that's used on the wrong map doesn't damage it" {
   (size, other_size) = each((3000, 0), (3000, 50), (50, 3000), (0, 3000))
-  var map = map_of(size), other = SpiralMap<Int, Int>.new(seed: 5), walk = map.walk()
+  var map = int_map(size), other = SpiralMap<Int, Int>.new(seed: 5), walk = map.walk()
   for key in 0..other_size { other.put(key, key) }
   var twin = copy other
   for _ in 0..1000 {
@@ -419,20 +409,15 @@ test "a walk can be kept in a record with its map, whose values can't be copied"
   }
 }
 
-fn is_level(map: SpiralMap<Int, Int>) -> Bool {
-  probes = map.probes()
-  probes.hit <= 1.05 and probes.miss <= 1.05
-}
-
 // test/walks.stet takes this to a million keys.
 test "a walk that's started before the map is loaded leaves it level as it empties it" {
   first_size = each(0, 1000)
-  var map = map_of(first_size), walk = map.walk()
+  var map = int_map(first_size), walk = map.walk()
   expect read_keys(map, edit walk, 0).is_empty()
   for key in first_size..100_000 { map.put(key, key) }
   for size in [50_000, 10_000, 2000] {
     while map.size > size { _ = edit_keys(edit map, edit walk, 100, _ => false) }
-    expect is_level(map)
+    expect is_level(map.probes())
   }
 
   while not walk.has_ended() { _ = edit_keys(edit map, edit walk, 100, _ => false) }
@@ -440,7 +425,7 @@ test "a walk that's started before the map is loaded leaves it level as it empti
 }
 
 test "a walk meets each key once if the map is loaded after its first slice" {
-  var map = map_of(1000), walk = map.walk(), met = read_keys(map, edit walk, 10)
+  var map = int_map(1000), walk = map.walk(), met = read_keys(map, edit walk, 10)
   for key in 1000..100_000 { map.put(key, key) }
   met.append(read_to_end(map, edit walk, 100, 3000))
   expect met.filter(key => key < 1000).sorted() == numbers(1000) and Set.of(met).size == met.size
@@ -454,7 +439,7 @@ test "until its first slice, a walk is as good as a new one" (
   limit: u8,
   is_editing: Bool,
 ) {
-  var map = map_of(sizes[0]), walk = map.walk()
+  var map = int_map(sizes[0]), walk = map.walk()
   for turn, seed in seeds {
     expect read_keys(map, edit walk, 0).is_empty()
     expect edit_keys(edit map, edit walk, 0, _ => false).is_empty()
@@ -480,7 +465,7 @@ test "until its first slice, a walk is as good as a new one" (
 // These are README.md's ways out.
 test "a new seed or a new walk keeps both maps level if the first has grown manyfold" {
   has_new_seed = each(true, false)
-  var map = map_of(1000), second = SpiralMap<Int, Int>.new(), walk = map.walk()
+  var map = int_map(1000), second = SpiralMap<Int, Int>.new(), walk = map.walk()
   _ = read_keys(map, edit walk, 1)
   for key in 1000..100_000 { map.put(key, key) }
   if has_new_seed { map.reseed(1) } else { walk = map.walk() }
@@ -489,12 +474,12 @@ test "a new seed or a new walk keeps both maps level if the first has grown many
       for key in edit_keys(edit map, edit walk, 100, _ => false) { second.put(key, key) }
     }
 
-    expect is_level(map) and is_level(second)
+    expect is_level(map.probes()) and is_level(second.probes())
   }
 }
 
 test "a second map with a seed of its own stays level if the first has grown manyfold" {
-  var map = map_of(1000), second = SpiralMap<Int, Int>.new(seed: 1), walk = map.walk()
+  var map = int_map(1000), second = SpiralMap<Int, Int>.new(seed: 1), walk = map.walk()
   _ = read_keys(map, edit walk, 1)
   for key in 1000..100_000 { map.put(key, key) }
   for size in [1000, 10_000, 50_000] {
@@ -502,7 +487,7 @@ test "a second map with a seed of its own stays level if the first has grown man
       for key in read_keys(map, edit walk, 100) { second.put(key, key) }
     }
 
-    expect is_level(second)
+    expect is_level(second.probes())
   }
 }
 
@@ -531,13 +516,13 @@ test "an entry that a closure always fails on is edited each time, until it's re
 }
 
 test "new walks start at the same place" {
-  map = map_of(1000)
+  map = int_map(1000)
   var walk = map.walk(), next_walk = map.walk()
   expect read_keys(map, edit walk, 10) == read_keys(map, edit next_walk, 10)
 }
 
 test "with ever more seeds, a kept walk soon meets almost nothing, but new ones go on" {
-  var map = map_of(1000), kept = map.walk(), met = (0, 0)
+  var map = int_map(1000), kept = map.walk(), met = (0, 0)
   for seed in 1..=40 {
     map.reseed(u64(seed) << 32)
     var fresh = map.walk()
