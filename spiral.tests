@@ -1,6 +1,7 @@
 import sim
-import ./tests/own_parts { Part, Recipe, ViewedPart }
+import ./tests/support/keys { Clashing, Part, Recipe, ViewedPart }
 import ./tests/support/maps { is_level }
+import ./tests/support/values { Refused, Ticket }
 
 test "it's an ordinary map" {
   var ages = SpiralMap<Text, Int>.new()
@@ -18,13 +19,6 @@ test "it counts words" {
   counts.remove("or")
   expect counts.iter().map(((word, count)) => "{word} {count}") == ["to 2", "be 2", "not 1"]
   expect counts.probes().hit == 1.0
-}
-
-// Keys in one group have the same hash, so only comparing them can tell them apart.
-data Clashing { id: Int, group: Int }
-
-Clashing is Hash {
-  fn hash(self, state: u64) -> u64 { @group.hash(state) }
 }
 
 // A run covers neighboring keys, so that a short list of steps makes a table grow and shrink.
@@ -136,8 +130,6 @@ test "a loop visits the entries in order, with the last in place of one that was
   expect seen == "d[4] b[1, 3] c[2] "
 }
 
-data Refused {}
-
 fn refuse() -> Int { fail Refused {} }
 
 test "a value is only made for a new key, and a failure to make it changes nothing" {
@@ -241,8 +233,6 @@ test "a cleared map is as good as a new one with the same thresholds and seed" {
 
   expect cleared.steps == fresh.steps and cleared.probes() == fresh.probes()
 }
-
-unique type Ticket { number: Int }
 
 test "a value needn't be one that can be copied" {
   var tickets = SpiralMap<Int, Ticket>.new()

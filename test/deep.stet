@@ -6,31 +6,31 @@ import /tests/support/checks { check }
 const first_deep_count = 1 << 23
 
 // Of each 1,024 keys, 16 share a hash, so that the steps move overflow blocks too.
-data Id { number: u32 }
+data Bunched { number: u32 }
 
-Id is Hash {
+Bunched is Hash {
   fn hash(self, state: u64) -> u64 {
     (if @number % 1024 < 16 { @number & ~1023 } else { @number }).hash(state)
   }
 }
 
-fn id(number: Int) -> Id { Id { number: u32(number) } }
+fn bunched(number: Int) -> Bunched { Bunched { number: u32(number) } }
 
 // The map should have the keys from `from` up to `to`, and none of those around them.
-fn check_keys(map: SpiralMap<Id, u32>, from: Int, to: Int) {
+fn check_keys(map: SpiralMap<Bunched, u32>, from: Int, to: Int) {
   check(map.size == to - from, "the size is right")
-  for n in from..to { check(map.get(id(n)) == u32(n), "every key is found") }
-  for n in max(from - 100_000, 0)..from { check(not map.has(id(n)), "a removed key is gone") }
-  for n in to..to + 100_000 { check(not map.has(id(n)), "no other key is found") }
+  for n in from..to { check(map.get(bunched(n)) == u32(n), "every key is found") }
+  for n in max(from - 100_000, 0)..from { check(not map.has(bunched(n)), "a removed key is gone") }
+  for n in to..to + 100_000 { check(not map.has(bunched(n)), "no other key is found") }
 }
 
 fn main() {
   // These thresholds reach the most buckets with the fewest keys.
-  var map = SpiralMap<Id, u32>.new(Loads { grow_above: 2, shrink_at: 1 })
+  var map = SpiralMap<Bunched, u32>.new(Loads { grow_above: 2, shrink_at: 1 })
   most_buckets = first_deep_count + first_deep_count / 16
   keys = 2 * most_buckets
   for n in 0..keys {
-    check(map.put(id(n), u32(n)) is none, "a new key has no value")
+    check(map.put(bunched(n), u32(n)) is none, "a new key has no value")
   }
 
   check(map.bucket_count() == most_buckets, "the table grows past 2^23 buckets")
@@ -44,7 +44,7 @@ fn main() {
   fewest_buckets = first_deep_count - first_deep_count / 16
   removals = keys - fewest_buckets
   for n in 0..removals {
-    check(map.remove(id(n)) == u32(n), "keys are found while it shrinks")
+    check(map.remove(bunched(n)) == u32(n), "keys are found while it shrinks")
   }
 
   check(map.bucket_count() == fewest_buckets, "the table shrinks back below 2^23 buckets")

@@ -1,6 +1,7 @@
 // Runs maps at sizes that the ordinary tests don't reach, where they span thousands of pages.
-import spiral { Hash, MapKey, SpiralMap }
+import spiral { MapKey, SpiralMap }
 import /tests/support/checks { check, check_level }
+import /tests/support/keys { Id, Order, Style, id }
 
 // `hit` and `miss` are what random hashes would give.
 fn check_probes_near(map: SpiralMap<Int, Int>, hit: F64, miss: F64, margin: F64) {
@@ -44,34 +45,16 @@ fn try_strides() {
   }
 }
 
-// Its hash is a plain number, and ignores the state.
-data Id { number: u64 }
-
-Id is Hash {
-  fn hash(self, _state: u64) -> u64 { @number }
-}
-
 fn try_plain_hash(hash_of: fn(u64) -> u64) {
   var map = SpiralMap<Id, Int>.new()
   for count in [10_000, 100_000, 1_000_000] {
-    for id in map.size..count { map.put(Id { number: hash_of(u64(id)) }, id) }
+    for n in map.size..count { map.put(Id { number: hash_of(u64(n)) }, n) }
     check_level(map)
-    for id in 0..count {
-      check(map.get(Id { number: hash_of(u64(id)) }) == id, "keys with a plain hash are found")
+    for n in 0..count {
+      check(map.get(Id { number: hash_of(u64(n)) }) == n, "keys with a plain hash are found")
     }
   }
 }
-
-// Its hash is `factor` times the state plus its number, or else the state XOR its number.
-data Part { number: u64, factor: u64? }
-
-Part is Hash {
-  fn hash(self, state: u64) -> u64 {
-    if @factor is some(factor) { state *% factor +% @number } else { state ^ @number }
-  }
-}
-
-data Order<Number> { customer: Part, number: Number }
 
 fn try_larger_key<K: MapKey>(key_for: fn(Int) -> K) {
   var map = SpiralMap<K, Int>.new()
@@ -85,18 +68,10 @@ fn try_larger_key<K: MapKey>(key_for: fn(Int) -> K) {
 }
 
 fn try_larger_keys() {
-  try_larger_key(n => (n / 10, Id { number: u64(n % 10) }))
-  factors: List<u64?> = [0, 31, none]
-  for factor in factors {
-    try_larger_key(n => Order {
-      customer: Part { number: u64(n / 1000), factor },
-      number: n % 1000,
-    })
-
-    try_larger_key(n => Order {
-      customer: Part { number: u64(n / 1000), factor },
-      number: Part { number: u64(n % 1000), factor },
-    })
+  try_larger_key(n => (n / 10, id(n % 10)))
+  for style in [Style.plain, :times_31, :xor] {
+    try_larger_key(n => Order { customer: id(n / 1000, style), number: n % 1000 })
+    try_larger_key(n => Order { customer: id(n / 1000, style), number: id(n % 1000, style) })
   }
 }
 
@@ -123,8 +98,8 @@ fn word_for(n: Int) -> Text { "{n}".pad_start(26 + n % 11, '.') }
 fn main() {
   grow_and_shrink(3_000_000)
   try_strides()
-  for shift in 0..=44 by 4 { try_plain_hash(id => id << shift) }
-  try_plain_hash(id => (id * 2_654_435_761) & 0xffff_ffff)
+  for shift in 0..=44 by 4 { try_plain_hash(n => n << shift) }
+  try_plain_hash(n => (n * 2_654_435_761) & 0xffff_ffff)
   try_larger_keys()
   count_and_drop(2_000_000)
 }

@@ -1,8 +1,9 @@
 // Keys that have a hash of the caller's own, written as a caller would write them.
 import sim
 import siphash
-import spiral { Hash, MapKey, SpiralMap }
+import spiral { MapKey, SpiralMap }
 import ./support/expects { expect_level }
+import ./support/keys { Id, Serial, Seven }
 import ./support/maps { is_level, map_of }
 
 // This is README.md's.
@@ -45,16 +46,6 @@ test "keyed names that get_or_insert added can be replaced and removed" {
   }
 
   expect map.is_empty() and map.bucket_count() == 1
-}
-
-data Seven { text: Text }
-
-Seven is MapKey {
-  View = Str
-  fn matches(self, view: Str) -> Bool { @text == view }
-  fn from_view(view: Str) -> Seven { Seven { text: view } }
-  fn as_view(self) -> Str { @text }
-  fn hash_view(_view: Str, _state: u64) -> u64 { 7 }
 }
 
 test "names whose hash is always 7 share a bucket, and are still found" {
@@ -103,13 +94,6 @@ test "a name isn't copied to look it up, or to hash the one that a removal moves
   expect sum == 12 and requested == 0
 }
 
-// Its hash is a plain number, and ignores the state.
-data Id { number: u64 }
-
-Id is Hash {
-  fn hash(self, _state: u64) -> u64 { @number }
-}
-
 type Pattern = id | times_4096 | times_2_32 | low_32_bits
 
 fn Pattern.key(self, id: Int) -> Id {
@@ -141,12 +125,6 @@ test "hashes are spread whichever of their bits differ" (picks: [u8; 12], rest: 
 
 test "hashes are spread whatever the step between them" (first: u64, step: u64, turn: u8) {
   expect_level(4096, n => Id { number: (first +% u64(n) *% (step | 1)).rotate_left(turn % 64) })
-}
-
-type Serial = Int where it >= 0
-
-Serial is Hash {
-  fn hash(self, _state: u64) -> u64 { u64(self) }
 }
 
 test "a plain hash is spread on a refined Int too, and as part of a larger key" {

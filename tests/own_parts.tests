@@ -1,24 +1,8 @@
 // Keys that have a part with a hash of the caller's own, written as a caller would write them.
 import spiral { Hash, MapKey }
 import ./support/expects { expect_level }
+import ./support/keys { Id, Order, Part, Recipe, Serial, Style, ViewedPart, id }
 import ./support/maps { map_of }
-
-type Style = plain | xor | times_31 | always_7
-
-data Id { number: u64, style: Style }
-
-Id is Hash {
-  fn hash(self, state: u64) -> u64 {
-    match @style {
-      :plain => @number
-      :xor => state ^ @number
-      :times_31 => state *% 31 +% @number
-      :always_7 => 7
-    }
-  }
-}
-
-fn id(number: Int, style: Style = :plain) -> Id { Id { number: u64(number), style } }
 
 fn expect_keys_moved<K: MapKey>(keys_moved: Size, key_for: fn(Int) -> K) {
   map = map_of(10_000, key_for, seed: 12_345)
@@ -42,8 +26,6 @@ test "lookups are level with an Id at the end of a key" {
     expect_level(count, n => Account { name: "user{n / 10}", kind: id(n % 10) })
   }
 }
-
-data Order<Number> { customer: Id, number: Number }
 
 test "lookups are level with an Id at the start of a key, even if its hash uses the state" {
   style = each(Style.plain, :xor, :times_31)
@@ -79,31 +61,6 @@ test "a part whose hash is always 7 crowds only the keys that differ in nothing 
   for n in 0..1000 { expect crowded.get((1, id(n, :always_7))) == n }
   expect crowded.probes().worst == 91
   expect_level(1000, n => (n, id(0, :always_7)))
-}
-
-// Hashes of the kind that callers write. Under any one state, each gives different numbers
-// different results, and that's all that it promises.
-pub data Recipe { state_factor: u64, is_xor: Bool, step: u64, turn: u8 }
-
-fn Recipe.apply(self, number: Int, state: u64) -> u64 {
-  (a, b) = (state *% @state_factor, u64(number) *% (@step | 1))
-  (if @is_xor { a ^ b } else { a +% b }).rotate_left(@turn % 64)
-}
-
-pub data Part { number: Int, recipe: Recipe }
-
-pub Part is Hash {
-  fn hash(self, state: u64) -> u64 { @recipe.apply(@number, state) }
-}
-
-pub data ViewedPart { part: Part }
-
-pub ViewedPart is MapKey {
-  View = Part
-  fn hash_view(view: Part, state: u64) -> u64 { view.hash(state) }
-  fn matches(self, view: Part) -> Bool { @part == view }
-  fn from_view(view: Part) -> ViewedPart { ViewedPart { part: view } }
-  fn as_view(self) -> Part { @part }
 }
 
 type Renamed = distinct Part
@@ -147,17 +104,12 @@ test "lookups are level with any such hash, whatever is beside it" (recipe: Reci
   expect_level_grid(seed, (a, b) => (parts[a], List.filled(b, 0)))
 }
 
-// Each of these would have the built-in hash if it had no line.
-type Serial = Int where it >= 0
+// Like Serial, each of these would have the built-in hash if it had no line.
 type Digits = distinct Text
 type Usd = Decimal(2)
 type Shelf { parts: List<Part> }
 type Slot = index of Shelf.parts
 type Choice = numbered(Int)
-
-Serial is Hash {
-  fn hash(self, _state: u64) -> u64 { u64(self) }
-}
 
 Digits is Hash {
   fn hash(self, _state: u64) -> u64 { Str(self).to_u64() else panic("these are digits") }

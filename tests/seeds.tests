@@ -1,7 +1,9 @@
 // Gives maps new seeds, written as a caller would write it.
 import sim
 import spiral { Hash, Loads, SpiralMap }
+import ./support/keys { Id, Numbered, Style }
 import ./support/maps { int_map, is_level, map_of }
+import ./support/values { Ticket }
 
 test "a new seed places the keys as if the map had always had it, and changes nothing else" {
   var map = int_map(10_000)
@@ -14,15 +16,6 @@ test "a new seed places the keys as if the map had always had it, and changes no
   expect steps.grown == 2499 and steps.shrunk == 0
   expect map.probes() == twin.probes()
   expect map.memory().overflow_blocks == twin.memory().overflow_blocks
-}
-
-// These all collide under the seed 0, and under no other.
-data Numbered { number: Int }
-
-Numbered is Hash {
-  fn hash(self, state: u64) -> u64 {
-    if state == 0 { 7 } else { u64(@number) }
-  }
 }
 
 fn put_numbered(edit map: SpiralMap<Numbered, Int>) {
@@ -91,33 +84,23 @@ test "the seed that a map already has does nothing" {
   expect (map.keys(), map.probes(), map.steps, map.memory()) == before
 }
 
-unique type Ticket { text: Text }
-
 test "a new seed asks for no memory but its buckets, so it copies no key or value" {
   var tickets = SpiralMap<Text, Ticket>.new()
   texts = List.filled_by(4096, n => "{n}".pad_start(100))
-  for text in texts { _ = tickets.put(text, Ticket { text }) }
+  for text in texts { _ = tickets.put(text, Ticket { number: 0, text }) }
 
   // There's one page of buckets, of 64 KB, and a few overflow blocks.
   expect sim.bytes_allocated(() => tickets.reseed(1)) < 68_000
   for text in texts { expect tickets.get(text)?.text == text }
 }
 
-data Id { number: u64, is_xor: Bool }
-
-Id is Hash {
-  fn hash(self, state: u64) -> u64 {
-    if @is_xor { state ^ @number } else { @number }
-  }
-}
-
 test "a new seed spreads crowded Ids, whether or not their hash uses its state" {
-  is_xor = each(false, true)
+  style = each(Style.plain, :xor)
 
   // Under the seed 0, an Id goes where its number would as an integer key.
   var ids = List<Id>(), number = u64(0)
   while ids.size < 2000 {
-    if number.hash(0) >> 56 == 0 { ids.push(Id { number, is_xor }) }
+    if number.hash(0) >> 56 == 0 { ids.push(Id { number, style }) }
     number += 1
   }
 

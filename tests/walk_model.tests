@@ -1,12 +1,7 @@
 // Checks two walks against the rules, with any calls between their slices.
-import spiral { Hash, Loads, SpiralMap, Walk }
-
-// Keys in one group have the same hash.
-data Clashing { id: Int, group: Int }
-
-Clashing is Hash {
-  fn hash(self, state: u64) -> u64 { @group.hash(state) }
-}
+import spiral { Loads, SpiralMap, Walk }
+import ./support/keys { Clashing }
+import ./support/values { Refused }
 
 // A run covers neighboring keys, so that a short list of steps makes a table grow and shrink.
 type Run = Int where 1 <= it <= 128
@@ -37,8 +32,6 @@ fn World.put(edit self, key: Clashing, value: Int) {
   @map.put(key, value)
   @twin.put(key, value)
 }
-
-data Refused {}
 
 fn World.take_slice(edit self, slice: Slice) {
   edit walker = @walkers[Int(slice.walker)]

@@ -1,7 +1,9 @@
 // Walks through maps in slices, written as a caller would write them.
 import sim
-import spiral { Hash, Loads, SpiralMap, Walk }
+import spiral { Loads, SpiralMap, Walk }
+import ./support/keys { Numbered, Seven }
 import ./support/maps { int_map, is_level, map_of }
+import ./support/values { Refused, Ticket }
 
 fn numbers(count: Size) -> List<Int> { List.filled_by(count, n => n) }
 
@@ -186,8 +188,6 @@ test "a walk ends though the map changes between a few seeds after every slice" 
   expect walk.has_ended() and met.sorted() == numbers(1000)
 }
 
-data Refused {}
-
 test "an entry that a reading slice fails on is shown again, with its latest value" {
   var map = int_map(100), walk = map.walk(), refused = List<Int>(), met = List<Int>()
   for _ in 0..300 {
@@ -207,13 +207,7 @@ test "an entry that a reading slice fails on is shown again, with its latest val
   expect walk.has_ended() and met == refused and met.sorted() == numbers(100)
 }
 
-data Seven { name: Text }
-
-Seven is Hash {
-  fn hash(self, _state: u64) -> u64 { 7 }
-}
-
-fn sevens(count: Size) -> SpiralMap<Seven, Int> { map_of(count, n => Seven { name: "user{n}" }) }
+fn sevens(count: Size) -> SpiralMap<Seven, Int> { map_of(count, n => Seven { text: "user{n}" }) }
 
 test "keys with equal hashes are each met once, within the limit" {
   map = sevens(1000)
@@ -226,8 +220,8 @@ test "a walk ends though each key that it meets is replaced by a new one with th
   var map = sevens(200), walk = map.walk()
   for _ in 0..60 {
     for key in read_keys(map, edit walk, 10) {
-      map.remove(key)
-      map.put(Seven { name: "{key.name}+" }, 0)
+      map.remove(key.text)
+      map.put(Seven { text: "{key.text}+" }, 0)
     }
   }
 
@@ -325,15 +319,6 @@ test "an editing walk changes each value once, across new seeds" {
   for key in 0..10_000 by 10 { expect map.get(key) == key + 1 }
 }
 
-// These all collide under the seed 0, and under no other.
-data Numbered { number: Int }
-
-Numbered is Hash {
-  fn hash(self, state: u64) -> u64 {
-    if state == 0 { 7 } else { u64(@number) }
-  }
-}
-
 test "a walk meets each key once if a new seed spreads them, crowds them or changes no hash" {
   (first_seed, seed) = each((0, 1), (1, 0), (1, 2))
   var map = SpiralMap<Numbered, Int>.new(seed: u64(first_seed))
@@ -386,18 +371,16 @@ test "a walk that's used on the wrong map doesn't damage it" {
   expect walk.has_ended() and twin == other and other.keys() == twin.keys()
 }
 
-unique type Ticket { expires: Int }
-
 type Office { tickets: SpiralMap<Text, Ticket>, sweep: Walk<Text>, now: Int }
 
 fn Office.tidy(edit self) {
-  @tickets.edit_slice(edit @sweep, 10, (_, edit ticket) => ticket.expires > @now)
+  @tickets.edit_slice(edit @sweep, 10, (_, edit ticket) => ticket.number > @now)
 }
 
 test "a walk can be kept in a record with its map, whose values can't be copied" {
   var tickets = SpiralMap<Text, Ticket>.new()
   for n in 1..=200 {
-    _ = tickets.put("{n}".pad_start(n % 50), Ticket { expires: n })
+    _ = tickets.put("{n}".pad_start(n % 50), Ticket { number: n })
   }
 
   sweep = tickets.walk()
@@ -405,7 +388,7 @@ test "a walk can be kept in a record with its map, whose values can't be copied"
   for _ in 0..60 { office.tidy() }
   expect office.sweep.has_ended() and office.tickets.size == 50
   for n in 151..=200 {
-    expect office.tickets.get("{n}".pad_start(n % 50))?.expires == n
+    expect office.tickets.get("{n}".pad_start(n % 50))?.number == n
   }
 }
 
