@@ -1,7 +1,7 @@
 // Checks two walks against the rules, with any calls between their slices.
 import spiral { Loads, SpiralMap, Walk }
-import ./support/keys { Clashing }
-import ./support/values { Refused }
+import ../support/keys { Clashing }
+import ../support/values { Refused }
 
 // A run covers neighboring keys, so that a short list of steps makes a table grow and shrink.
 type Run = Int where 1 <= it <= 128
