@@ -1,3 +1,7 @@
+import ./spiral { SpiralMap }
+import ./tests/support/keys { Part, Recipe, ViewedPart }
+import ./tests/support/maps { is_level }
+
 type Shape = dot | circle(u8) | square(u8)
 data Label { name: Text, shape: Shape, weight: Int? }
 type Shelf { labels: List<Label> }
@@ -92,4 +96,28 @@ test "a part with the built-in hash isn't mixed again" (label: Label, n: u8, sta
   expect is_mixed_once(LabelId(n), state) and is_mixed_once(Usd(0.01) * n, state)
   expect is_mixed_once(Int(n) * 1s, state) and is_mixed_once(Moment.epoch(), state)
   expect is_mixed_once(MonotonicTime.distant_past(), state)
+}
+
+// Picks keys that crowd under one seed, as an attacker who knew it could, and changes to the other.
+fn expect_spread_by<K: MapKey>(first_seed: u64, seed: u64, key_for: fn(Int) -> K) {
+  var map = SpiralMap<K, ()>.new(seed: first_seed), n = 0
+  while map.size < 1000 {
+    key = key_for(n)
+    if position_of_key(key, first_seed) >> 28 == 0 { map.put(key, ()) }
+    n += 1
+  }
+
+  expect map.probes().hit > 2.0
+  map.reseed(seed)
+  expect is_level(map.probes())
+}
+
+test "any new seed spreads keys whose own hashes differ" (recipe: Recipe, a: u64, b: u64, bit: u8) {
+  for seed in [b, a ^ (u64(1) << (bit % 64))] {
+    if seed == a { continue }
+    expect_spread_by(a, seed, number => Part { number, recipe })
+    expect_spread_by(a, seed, number => ViewedPart { part: Part { number, recipe } })
+    expect_spread_by(a, seed, number => (1, Part { number, recipe }))
+    expect_spread_by(a, seed, number => (Part { number, recipe }, 1))
+  }
 }

@@ -1,6 +1,5 @@
 import sim
-import ./tests/support/keys { Clashing, Part, Recipe, ViewedPart }
-import ./tests/support/maps { is_level }
+import ./tests/support/keys { Clashing }
 import ./tests/support/values { Refused, Ticket }
 
 test "it's an ordinary map" {
@@ -368,82 +367,4 @@ test "a copy that gains a key takes no more memory than it reports" {
 
   // memory() leaves out the lists of the pages.
   expect original.size == 1020 and requested < copied.memory().bytes(16) + 500
-}
-
-// This line gives only the members that it has to.
-data Word { text: Text }
-
-Word is MapKey {
-  View = Str
-  fn hash_view(view: Str, state: u64) -> u64 { view.hash(state) }
-  fn matches(self, view: Str) -> Bool { @text == view }
-  fn from_view(view: Str) -> Word { Word { text: view } }
-  fn as_view(self) -> Str { @text }
-}
-
-test "a caller's own type can have a view" {
-  var map = SpiralMap<Word, Int>.new()
-  map.put(Word { text: "a" }, 1)
-  map.get_or_insert("a", 0) += 1
-  expect map.get("a") == 2 and map.remove("b") is none
-}
-
-test "a slice passes about as many spans as its limit, even if they're all empty" {
-  (limit, is_editing) = (each(1, 16, 100), each(false, true))
-  var map = SpiralMap<Int, Int>.new()
-  for n in 0..2048 { map.put(n, n) }
-  var walk = map.walk()
-  map.read_slice(edit walk, 1, (_, _) => {})  // This settles the route.
-  walk.waiting.clear()
-  map.clear()
-  if is_editing {
-    map.edit_slice(edit walk, limit, (_, edit _) => true)
-  } else {
-    map.read_slice(edit walk, limit, (_, _) => {})
-  }
-
-  // The route has 1,024 stretches.
-  expect walk.leg?.route.passed == (spans_at_once + limit.round_up(spans_at_once)) << 22
-}
-
-test "a walk keeps one leg for each seed, and a slice passes fewer spans if it has many" {
-  var map = SpiralMap<Int, Int>.new()
-  for n in 0..2048 { map.put(n, n) }
-  var walk = map.walk()
-  for turn in 0..3 * 85 {
-    map.reseed(u64(turn % 85))
-    map.read_slice(edit walk, 1, (_, _) => {})
-    walk.waiting.clear()  // So each slice passes more spans.
-  }
-
-  expect walk.earlier.size == 84
-  map.clear()
-  map.read_slice(edit walk, 200, (_, _) => {})
-
-  // Each turn passed 16 of its route's 1,024 stretches. For the limit, those now count as 100.
-  expect walk.leg?.route.passed == (3 * 16 + 2 * 16) << 22
-}
-
-// Picks keys that crowd under one seed, as an attacker who knew it could, and changes to the other.
-fn expect_spread_by<K: MapKey>(first_seed: u64, seed: u64, key_for: fn(Int) -> K) {
-  var map = SpiralMap<K, ()>.new(seed: first_seed), n = 0
-  while map.size < 1000 {
-    key = key_for(n)
-    if map.position(key) >> 28 == 0 { map.put(key, ()) }
-    n += 1
-  }
-
-  expect map.probes().hit > 2.0
-  map.reseed(seed)
-  expect is_level(map.probes())
-}
-
-test "any new seed spreads keys whose own hashes differ" (recipe: Recipe, a: u64, b: u64, bit: u8) {
-  for seed in [b, a ^ (u64(1) << (bit % 64))] {
-    if seed == a { continue }
-    expect_spread_by(a, seed, number => Part { number, recipe })
-    expect_spread_by(a, seed, number => ViewedPart { part: Part { number, recipe } })
-    expect_spread_by(a, seed, number => (1, Part { number, recipe }))
-    expect_spread_by(a, seed, number => (Part { number, recipe }, 1))
-  }
 }

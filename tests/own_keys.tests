@@ -1,7 +1,7 @@
 // Keys that have a hash of the caller's own, written as a caller would write them.
 import sim
 import siphash
-import spiral { MapKey, SpiralMap }
+import spiral { Hash, MapKey, SpiralMap }
 import ./support/expects { expect_level }
 import ./support/keys { Id, Serial, Seven }
 import ./support/maps { is_level, map_of }
@@ -46,6 +46,24 @@ test "keyed names that get_or_insert added can be replaced and removed" {
   }
 
   expect map.is_empty() and map.bucket_count() == 1
+}
+
+// This line gives only the members that it has to.
+data Word { text: Text }
+
+Word is MapKey {
+  View = Str
+  fn hash_view(view: Str, state: u64) -> u64 { view.hash(state) }
+  fn matches(self, view: Str) -> Bool { @text == view }
+  fn from_view(view: Str) -> Word { Word { text: view } }
+  fn as_view(self) -> Str { @text }
+}
+
+test "a caller's own type can have a view" {
+  var map = SpiralMap<Word, Int>.new()
+  map.put(Word { text: "a" }, 1)
+  map.get_or_insert("a", 0) += 1
+  expect map.get("a") == 2 and map.remove("b") is none
 }
 
 test "names whose hash is always 7 share a bucket, and are still found" {

@@ -1,4 +1,5 @@
-// Gives maps new seeds, written as a caller would write it.
+// Gives maps new seeds, written as a caller would write it. See also walks/new_seeds.tests, and
+// hashing.tests for keys that are picked to crowd under any seed.
 import sim
 import spiral { Hash, Loads, SpiralMap }
 import ./support/keys { Id, Numbered, Style }
