@@ -15,7 +15,7 @@ pub inline fn mix_own_hash(hash: u64, state: u64) -> u64 {
 
 // A caller's hash that multiplied its state by the same number could cancel the scrambled state
 // too. So this is one that they're unlikely to use, and not a well-known one such as the golden
-// ratio. One test in tests/seeds.tests passes with only about half of the numbers that would do.
+// ratio. Some tests in tests/seeds.tests pass with only about half of the numbers that would do.
 const state_scrambler: u64 = 0xba7c_9045_f12c_7f99
 
 // Takes 16 bytes with each multiplication. The last read may overlap the one before it.

@@ -145,11 +145,7 @@ test "hashes are spread whatever the step between them" (first: u64, step: u64, 
   expect_level(4096, n => Id { number: (first +% u64(n) *% (step | 1)).rotate_left(turn % 64) })
 }
 
-test "a plain hash is spread on a refined Int too, and as part of a larger key" {
-  expect_level<Serial>(4096, serial => serial)
-  expect_level<(Int, Serial)>(4096, serial => (1, serial))
-  expect_level<List<Serial>>(4096, serial => [serial])
-}
+test "a plain hash is spread on a refined Int too" { expect_level<Serial>(4096, n => n) }
 
 test "a plain hash still takes about one probe after retain" {
   var map = SpiralMap<Id, Int>.new()

@@ -110,7 +110,8 @@ fn Pair.expect_same(self) {
   expect @map.memory().overflow_blocks == @plain.chains().sum(chain => chain.size - 1)
 }
 
-// Runs the ticket's kinds of work, on keys that `pick` chooses from the first `count`.
+// Fills the maps with `count` keys, turns those over, drops some and removes the rest, with new
+// seeds in between. `pick` chooses a number below its argument.
 fn compare_jobs<K: MapKey>(
   edit pair: Pair<K>,
   count: Int,

@@ -23,6 +23,9 @@ fn put_numbered(edit map: SpiralMap<Numbered, Int>) {
   for number in 0..1000 { map.put(Numbered { number }, number) }
 }
 
+// Careful: under the seed 1, these tests expect no overflow at all. That's luck, and holds for only
+// about half of the numbers that would do as mixing.stet's state_scrambler. So if you change the
+// mixing and see a block or two of overflow, it needn't be a fault.
 fn expect_numbered(map: SpiralMap<Numbered, Int>, worst: Size, overflow_blocks: Size) {
   for number in 0..1000 { expect map.get(Numbered { number }) == number }
   expect map.probes().worst == worst and map.memory().overflow_blocks == overflow_blocks
