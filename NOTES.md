@@ -15,13 +15,11 @@
    that it removes from, or one that it fills.
 6. The map goes by my keys' own hash, if I give them one, and by its latest seed alone. No key type
    that compiles is stored by one hash and looked up by another.
-7. A walk meets every key that stays in the map exactly once, and no key twice, whatever I do between
-   slices.
+7. A walk meets every key that stays in the map exactly once, and no key twice, whatever I do
+   between slices.
 8. A slice shows no more entries than its limit, and never stops for the whole table.
 
 ## Other rules
-- A probe is the reading of one block of up to 11 keys, and not the comparing of one key.
-- The thresholds are whole numbers of keys per bucket, with 1 <= shrink_at < grow_above <= 255.
 - The package uses no ports, so the seed is 0 unless the caller gives one.
 - A key's own hash is given the seed as its state. A part's is given a state that's made from the
   seed and the parts before it.

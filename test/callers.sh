@@ -1,6 +1,6 @@
 #!/bin/sh
 # Writes programs that import the package, and sees what the compiler makes of their keys. It also
-# runs two of the examples in README.md.
+# runs the examples in README.md.
 set -eu
 
 package=$PWD
@@ -72,12 +72,16 @@ try_key 'type Name = distinct Text' Name Name 'Name(text)' 'Str(self)'
 try_key 'type Name = Text where it.size < 9' Name Name 'text' 'self'
 try_key 'type Name<T> = distinct Text' 'Name<T>' 'Name<Int>' 'Name(text)' 'Str(self)'
 
-# README.md's second example is the keyed name.
-awk '/^```/ { fences++; next } fences == 3' "$package/README.md" |
-  sed 's,you/spiral,spiral,' > main.stet
-expect_output 35
+# Prints README.md's nth block in a language.
+readme_block() {
+  awk -v fence="\`\`\`$1" -v n="$2" '
+    /^```/ { is_wanted = ($0 == fence && ++seen == n); next }
+    is_wanted' "$package/README.md"
+}
 
-# Its third is the sweep.
-awk '/^```/ { fences++; next } fences == 5' "$package/README.md" |
-  sed 's,you/spiral,spiral,' > main.stet
-expect_output 500
+# Each example has to print the text that's shown after it.
+examples=$(grep -c '^```stet$' "$package/README.md")
+for n in $(seq "$examples"); do
+  readme_block stet "$n" | sed 's,you/spiral,spiral,' > main.stet
+  expect_output "$(readme_block text "$n")"
+done
