@@ -364,7 +364,7 @@ inline fn SpiralMap.search(self, key: K.View, home: Home) -> Found? {
   }
 
   if @buckets.rules_out(home) { return none }
-  @search_bucket(home.position, proof_only(wanted), each => each.matches(key))
+  @search_bucket(home.position, each => each.matches(key))
 }
 
 // Takes the steps of `guess` and `search` for a whole key, and returns its entry's index. It can't
@@ -385,7 +385,7 @@ inline fn SpiralMap.find_key(self, key: K, home: Home) -> u32? {
     if @has_key_at(found.entry, key.short_copy(), each => each == key) { return found.entry }
   }
 
-  @search_bucket(home.position, proof_only(key), each => each == key)?.entry
+  @search_bucket(home.position, each => each == key)?.entry
 }
 
 // Compares an entry's key by its short copy if the wanted key has one, and otherwise by
@@ -403,28 +403,24 @@ inline fn SpiralMap.has_key_at(
   }
 }
 
-// Reads the whole of a bucket. It isn't inline, since few lookups get this far.
-fn SpiralMap.search_bucket(
-  self,
-  position: Position,
-  wanted: ProofOnly<K>,
-  is_wanted: fn(K) -> Bool,
-) -> Found? {
-  spec is_ready = @is_valid()
-    and @is_home_of(wanted, @buckets.home(position))
-    and every key: K { is_wanted(key) == identical(key, wanted) }
-  claim if is_ready { @is_answer(result, wanted) }
-
-  found = @buckets.find(@buckets.home(position), entry => is_wanted(@entries.at(entry).key))
-  proof if is_ready {
-    if found is some(cell) {
-      cell_leads_to_an_entry(self, cell, wanted)
+// Reads a bucket for the one key that `is_wanted` accepts. It isn't inline, since few lookups get
+// this far.
+fn SpiralMap.search_bucket(self, position: Position, is_wanted: fn(K) -> Bool) -> Found? {
+  claim every wanted: K {
+    if @is_valid()
+        and @is_home_of(wanted, @buckets.home(position))
+        and (every key: K { is_wanted(key) == identical(key, wanted) }) {
+      @is_answer(result, wanted)
+    }
+  } by {
+    if result is some(found) {
+      cell_leads_to_an_entry(self, found, wanted)
     } else {
       key_has_a_cell(self, wanted)
     }
   }
 
-  found
+  @buckets.find(@buckets.home(position), entry => is_wanted(@entries.at(entry).key))
 }
 
 // Adds an entry whose key is new, and returns its index.
