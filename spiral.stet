@@ -374,11 +374,7 @@ inline fn SpiralMap.find_key(self, key: K, home: Home) -> u32? {
   spec is_ready = @is_valid() and @is_home_of(key, home)
   claim if is_ready { @is_index_of(result, key) }
 
-  proof if is_ready {
-    key_is_lawful(key)
-    key_has_a_cell(self, key)
-  }
-
+  proof if is_ready { key_has_a_cell(self, key) }
   if @buckets.rules_out(home) { return none }
   if @buckets.guess(home) is some(found) {
     proof if is_ready { cell_leads_to_an_entry(self, found, key) }

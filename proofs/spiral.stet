@@ -179,12 +179,6 @@ proof fn view_is_lawful<K: MapKey>(view: K.View) {
   claim hashing.is_view_of(view, K.from_view(view))
 }
 
-proof fn key_is_lawful<K: MapKey>(key: K) {
-  require hashing.is_lawful<K>()
-
-  claim hashing.is_lawful_key(key)
-}
-
 // A cell's entry has a key, and a short copy if keys have them, that can be compared with this one.
 proof fn cell_leads_to_an_entry<K: MapKey, V: Owned>(map: SpiralMap<K, V>, found: Found, key: K) {
   require map.is_valid(), map.buckets.holds(found)
